@@ -92,3 +92,27 @@ pub fn format_time(minute: Time) -> Text {
   of_day = minute % minutes_per_day
   "{date} {(of_day / 60).zero_pad(2)}:{(of_day % 60).zero_pad(2)}"
 }
+
+pub spec fn covers(spans: [Span], minute: Int) -> Bool {
+  any span in spans { span.has(minute) }
+}
+
+// Puts spans in order, and joins those that touch.
+pub fn join_spans(spans: [Span]) -> List<Span> {
+  // No minute is added or lost.
+  claim every minute: Time { covers(result, minute) == covers(spans, minute) }
+
+  in_order = spans.sorted_by(span => span.start)
+  var joined = List<Span>()
+  for at, span in in_order {
+    invariant every minute: Time { covers(joined, minute) == covers(in_order[..at], minute) }
+
+    if joined.last() is some(last) and last.touches(span) {
+      joined[joined.size - 1] = last.joined(span)
+    } else {
+      joined.push(span)
+    }
+  }
+
+  joined
+}

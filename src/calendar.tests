@@ -38,3 +38,8 @@ test "spans that are back to back touch, but don't overlap" {
   expect not early.overlaps(Span { start: 10, end: 20 })
   expect not early.touches(Span { start: 11, end: 20 })
 }
+
+test "joined spans are in order and apart" (pieces: List<(u8, u8)>) {
+  joined = join_spans(pieces.map(((start, extra)) => Span { start, end: Int(start) + 1 + extra }))
+  for i in 1..joined.size { expect joined[i - 1].end < joined[i].start }
+}
