@@ -1,0 +1,72 @@
+// A closure is an unbroken time for which a line is closed, with the jobs that share it and what
+// each is charged.
+import ./calendar { Minutes, Span, Time }
+import ./jobs { Job }
+
+// A job with the time that it has been given. The job is frozen so that closures are cheap to join.
+pub data Booking { job: Frozen<Job>, span: Span } where span.minutes() == job.minutes
+
+// The bookings are rivals that would be at work in the same minute.
+pub spec fn clash(a: Booking, b: Booking) -> Bool {
+  jobs.are_rivals(a.job.value, b.job.value) and a.span.overlaps(b.span)
+}
+
+pub type Closure { pub readonly span: Span, pub readonly bookings: List<Booking> }
+  // The line is closed while any of the jobs is at work, and for no other minute.
+  claim every booking in @bookings { @span.contains(booking.span) }
+  claim every minute: Time {
+    if @span.has(minute) {
+      any booking in @bookings { booking.span.has(minute) }
+    }
+  }
+  claim @span.minutes() <= @bookings.sum(booking => booking.job.minutes)
+  // Incompatible jobs never share a section at the same time.
+  claim every j in 0..@bookings.size {
+    every i in 0..j { not clash(@bookings[i], @bookings[j]) }
+  }
+
+pub fn Closure.new(take booking: Booking) -> Closure {
+  claim result.span == (old booking).span and result.bookings == [old booking]
+
+  Closure { span: booking.span, bookings: [booking] }
+}
+
+// Makes one closure of two that touch.
+pub fn Closure.joined(self, other: Closure) -> Closure {
+  require @span.touches(other.span)
+  proved require every a in @bookings {
+    every b in other.bookings { not clash(a, b) }
+  }
+
+  claim result.span == @span.joined(other.span) and result.bookings == @bookings + other.bookings
+
+  Closure { span: @span.joined(other.span), bookings: @bookings + other.bookings }
+}
+
+pub data Charge { booking: Booking, minutes: Minutes }
+
+type WholeMinutes = Decimal(0)
+
+// Divides the closure's minutes among its jobs, in proportion to their lengths. Minutes that are
+// left over go to the jobs that lost most by rounding down.
+pub fn Closure.charges(self) -> List<Charge> {
+  claim result.map(charge => charge.booking) == @bookings
+
+  // The minutes charged add up exactly to the minutes closed.
+  claim result.sum(charge => charge.minutes) == @span.minutes()
+
+  // Each charge is less than a minute away from the job's exact share.
+  spec worked = @bookings.sum(booking => booking.job.minutes)
+  claim every charge in result {
+    (charge.minutes - 1) * worked
+      < @span.minutes() * charge.booking.job.minutes
+      < (charge.minutes + 1) * worked
+  }
+
+  // Sharing never costs a job more than closing the line alone would.
+  claim every charge in result { charge.minutes <= charge.booking.job.minutes }
+
+  lengths: List<Int> = @bookings.map(booking => Int(booking.job.minutes))
+  shares = WholeMinutes(@span.minutes()).split_by_weights(lengths) else panic("a closure has a job")
+  List.filled_by(@bookings.size, i => Charge { booking: @bookings[i], minutes: shares[i].units })
+}
