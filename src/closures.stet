@@ -31,16 +31,20 @@ pub fn Closure.new(take booking: Booking) -> Closure {
   Closure { span: booking.span, bookings: [booking] }
 }
 
-// Makes one closure of two that touch.
-pub fn Closure.joined(self, other: Closure) -> Closure {
+// Makes one closure of two that touch, with the jobs in order of their starts and then their ids.
+pub fn Closure.joined(take self, other: Closure) -> Closure {
   require @span.touches(other.span)
   proved require every a in @bookings {
     every b in other.bookings { not clash(a, b) }
   }
 
-  claim result.span == @span.joined(other.span) and result.bookings == @bookings + other.bookings
+  claim result.span == (old @span).joined(other.span)
+  claim is_permutation(result.bookings, old @bookings + other.bookings)
 
-  Closure { span: @span.joined(other.span), bookings: @bookings + other.bookings }
+  var bookings = take @bookings
+  bookings.extend(other.bookings)
+  bookings.sort_by(booking => (booking.span.start, booking.job.id[..]))
+  Closure { span: @span.joined(other.span), bookings }
 }
 
 pub data Charge { booking: Booking, minutes: Minutes }

@@ -1,12 +1,9 @@
 import ./jobs { JobMinutes }
-import ./samples { span, survey }
+import ./samples { booked, span, survey }
 
 // A closure of surveys, each given as its start and its length.
 fn closure_of(surveys: [(Time, JobMinutes)]) -> Closure {
-  singles = surveys.map(((start, minutes)) => {
-    Closure(Booking { job: Frozen.of(survey("job", minutes)), span: span(start, start + minutes) })
-  })
-
+  singles = surveys.map(((start, minutes)) => Closure(booked(survey("job", minutes), start)))
   var closure = copy singles[0]
   for single in singles[1..] { closure = closure.joined(single) }
   closure

@@ -1,6 +1,8 @@
 // Small values for the tests to start from.
-import ./calendar { Span, Time }
+import ./calendar { Minutes, Span, Time }
+import ./closures { Booking }
 import ./jobs { Job, JobMinutes }
+import ./network { Line }
 
 pub fn span(start: Time, end: Time) -> Span { Span { start, end } }
 
@@ -20,4 +22,12 @@ pub fn survey(id: Str, minutes: JobMinutes) -> Job {
 // A job that can't share its section with a survey.
 pub fn tamping(id: Str, minutes: JobMinutes) -> Job {
   Job { ..survey(id, minutes), activity: "tamping", incompatible: ["survey"] }
+}
+
+pub fn booked(job: Job, start: Time) -> Booking {
+  Booking { job: Frozen.of(job), span: span(start, start + job.minutes) }
+}
+
+pub fn coast(allowance: Minutes, windows: List<Span>) -> Line {
+  Line { name: "coast", sections: ["pier", "cliff"], allowance, windows }
 }
