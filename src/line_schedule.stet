@@ -31,10 +31,33 @@ pub spec fn LineSchedule.has(self, booking: Booking) -> Bool {
   any closure in @closures { closure.bookings.has(booking) }
 }
 
+pub spec fn LineSchedule.is_open(self, span: Span) -> Bool {
+  every closure in @closures { not closure.span.overlaps(span) }
+}
+
 pub fn LineSchedule.new(line: Line) -> LineSchedule {
   claim result.line == line and result.closures.is_empty()
 
   LineSchedule { line, closures: [] }
+}
+
+// The bookings that have at least one minute in `span`.
+pub fn LineSchedule.at_work(self, span: Span) -> List<Booking> {
+  claim every booking: Booking {
+    result.has(booking) == (@has(booking) and booking.span.overlaps(span))
+  }
+
+  claim result.is_empty() == @is_open(span)
+
+  var found = List<Booking>()
+  for closure in @closures {
+    if not closure.span.overlaps(span) { continue }
+    spec first = max(closure.span.start, span.start)
+    prove closure.span.has(first)
+    found.append(closure.bookings.filter(booking => booking.span.overlaps(span)))
+  }
+
+  found
 }
 
 pub fn LineSchedule.minutes_closed(self, year: Year) -> Int {
@@ -54,6 +77,8 @@ pub fn LineSchedule.minutes_needed(self, span: Span, year: Year) -> Int {
 }
 
 pub spec fn open_during(closures: [Closure], span: Span, period: Span) -> Int {
+  claim result <= span.shared_minutes(period)
+
   span.shared_minutes(period) - closures.sum(closure => common_minutes(closure.span, span, period))
 }
 
@@ -79,6 +104,10 @@ pub fn LineSchedule.add(edit self, booking: Booking) {
   // This booking is added, and no other is added, moved or lost.
   claim every other: Booking { @has(other) == ((old self).has(other) or other == booking) }
 
+  claim every span: Span {
+    if (old self).is_open(span) and not booking.span.overlaps(span) { @is_open(span) }
+  }
+
   // The allowance only pays for the minutes in which the line would have been open.
   claim every period: Span {
     closed_during(@closures, period)
@@ -90,6 +119,12 @@ pub fn LineSchedule.add(edit self, booking: Booking) {
   for at, closure in replace(edit @closures, []) {
     // The shared closure has only grown as far as the closures that it has taken in.
     invariant shared.span.contains(booking.span)
+    invariant every span: Span {
+      if shared.span.overlaps(span) {
+        booking.span.overlaps(span) or any taken in before { taken.span.overlaps(span) }
+      }
+    }
+
     invariant every later in before[at..] {
       shared.span.end == booking.span.end or shared.span.end < later.span.start
     }

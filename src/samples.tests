@@ -2,7 +2,7 @@
 import ./calendar { Minutes, Span, Time }
 import ./closures { Booking }
 import ./jobs { Job, JobMinutes }
-import ./network { Line }
+import ./network { Line, Network }
 
 pub fn span(start: Time, end: Time) -> Span { Span { start, end } }
 
@@ -31,3 +31,16 @@ pub fn booked(job: Job, start: Time) -> Booking {
 pub fn coast(allowance: Minutes, windows: List<Span>) -> Line {
   Line { name: "coast", sections: ["pier", "cliff"], allowance, windows }
 }
+
+// The coast line, which diverts over the inland one. Both have this allowance and these windows.
+pub fn two_lines(allowance: Minutes, windows: List<Span>) -> Network {
+  Network(
+    [
+      Line { ..coast(allowance, windows), diversion: "inland" },
+      Line { name: "inland", sections: ["moor"], allowance, windows },
+    ],
+    ["survey", "tamping"],
+  )
+}
+
+pub fn inland(job: Job) -> Job { Job { ..job, line: "inland", sections: ["moor"] } }

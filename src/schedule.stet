@@ -1,0 +1,164 @@
+// The closures of the whole network. A job only gets into it through `Schedule.book`, which turns
+// it away if it's in conflict with what's there.
+import ./calendar { Span, Year, year_span }
+import ./closures { Booking, clash }
+import ./line_schedule { LineSchedule, closed_during, is_as_requested, open_during }
+import ./network { Network }
+
+pub type Schedule { pub readonly network: Network, pub readonly lines: List<LineSchedule> }
+  claim @lines.map(schedule => schedule.line) == @network.lines
+  // A line and its diversion are never closed together.
+  claim every diverted in @lines {
+    every diversion in @lines {
+      if diverted.line.diversion == diversion.line.name {
+        every closure in diverted.closures { diversion.is_open(closure.span) }
+      }
+    }
+  }
+
+// Incompatible jobs never share a section at the same time, whichever closures they're in.
+pub proof fn rivals_never_meet(schedule: Schedule, a: Booking, b: Booking) {
+  require schedule.has(a) and schedule.has(b) and a != b
+  claim not clash(a, b)
+}
+
+// Something that keeps a job from being done at a certain time.
+pub type Conflict =
+  | diversion(Booking)                    // It closes this line's diversion, or diverts over it.
+  | incompatible(Booking, section: Text)  // It's at work on a section that the job needs.
+  | allowance(Overrun)
+
+// The job would close the line for `needed` more minutes in a year that only has `left`.
+pub data Overrun { year: Year, needed: Int, left: Int }
+
+pub fn Schedule.new(network: Network) -> Schedule {
+  claim result.network == network
+  claim every line in result.lines { line.closures.is_empty() }
+
+  Schedule { network, lines: network.lines.map(line => LineSchedule(line)) }
+}
+
+pub spec fn Schedule.has(self, booking: Booking) -> Bool {
+  any line in @lines { line.has(booking) }
+}
+
+// Whether the booking can be added to the line with this index, and break no rule.
+pub spec fn Schedule.has_room(self, line: Size, booking: Booking) -> Bool {
+  require line < @lines.size
+
+  own = @lines[line]
+  (every year: Year { own.can_afford(booking.span, year) })
+    and (every other: Booking {
+      if own.has(other) { not clash(other, booking) }
+    })
+    and every paired in @lines {
+      if paired.line.is_paired_with(own.line) { paired.is_open(booking.span) }
+    }
+}
+
+pub spec fn Schedule.is_real(self, conflict: Conflict, line: Size, booking: Booking) -> Bool {
+  require line < @lines.size
+
+  own = @lines[line]
+  match conflict {
+    :diversion(other) => other.span.overlaps(booking.span)
+      and any paired in @lines { paired.line.is_paired_with(own.line) and paired.has(other) }
+    :incompatible(other, section) => own.has(other)
+      and clash(other, booking)
+      and other.job.sections.has(section)
+      and booking.job.sections.has(section)
+    :allowance(overrun) => overrun.needed > overrun.left
+      and overrun.needed == open_during(own.closures, booking.span, year_span(overrun.year))
+      and overrun.left == own.line.allowance - closed_during(own.closures, year_span(overrun.year))
+  }
+}
+
+// Adds the booking to the line with this index, or else returns all that stands in its way.
+pub fn Schedule.book(edit self, line: Size, booking: Booking) -> List<Conflict> {
+  require line < @lines.size
+  proved require is_as_requested(booking, @lines[line].line)
+  claim @network == old @network
+
+  // It's booked exactly when that breaks no rule, and no other booking is ever moved or lost.
+  claim result.is_empty() == (old self).has_room(line, booking)
+  claim every other: Booking {
+    @has(other) == ((old self).has(other) or (result.is_empty() and other == booking))
+  }
+
+  // A refusal changes nothing, and each conflict that it names is real.
+  claim result.is_empty() or self == old self
+  claim every conflict in result { (old self).is_real(conflict, line, booking) }
+
+  conflicts = @diversion_conflicts(line, booking)
+    + @section_conflicts(line, booking)
+    + @allowance_conflicts(line, booking)
+  if conflicts.is_empty() {
+    spec before = @lines
+    @lines[line].add(booking)
+    prove every i, paired in @lines {
+      if paired.line.is_paired_with(before[line].line) {
+        i != line and every closure in paired.closures {
+          before[line].is_open(closure.span) and @lines[line].is_open(closure.span)
+        }
+      }
+    }
+  }
+
+  conflicts
+}
+
+fn Schedule.diversion_conflicts(self, line: Size, booking: Booking) -> List<Conflict> {
+  require line < @lines.size
+  claim every conflict in result { @is_real(conflict, line, booking) }
+  claim result.is_empty() == every paired in @lines {
+    if paired.line.is_paired_with(@lines[line].line) { paired.is_open(booking.span) }
+  }
+
+  var conflicts = List<Conflict>()
+  for paired in @lines {
+    if not paired.line.is_paired_with(@lines[line].line) { continue }
+    for other in paired.at_work(booking.span) { conflicts.push(:diversion(other)) }
+  }
+
+  conflicts
+}
+
+fn Schedule.section_conflicts(self, line: Size, booking: Booking) -> List<Conflict> {
+  require line < @lines.size
+  claim every conflict in result { @is_real(conflict, line, booking) }
+  claim result.is_empty() == every other: Booking {
+    if @lines[line].has(other) { not clash(other, booking) }
+  }
+
+  var conflicts = List<Conflict>()
+  at_work = @lines[line].at_work(booking.span)
+  for at, other in at_work {
+    invariant conflicts.is_empty() == every earlier in at_work[..at] { not clash(earlier, booking) }
+
+    section = other.job.value.contested_section(booking.job.value) else continue
+    conflicts.push(:incompatible(other, section))
+  }
+
+  conflicts
+}
+
+fn Schedule.allowance_conflicts(self, line: Size, booking: Booking) -> List<Conflict> {
+  require line < @lines.size
+  claim every conflict in result { @is_real(conflict, line, booking) }
+  claim result.is_empty() == every year: Year { @lines[line].can_afford(booking.span, year) }
+
+  own = @lines[line]
+  var conflicts = List<Conflict>()
+  years = booking.span.years()
+  prove every year: Year { years.has(year) or own.can_afford(booking.span, year) }
+  for at, year in years {
+    invariant conflicts.is_empty()
+      == every done in years[..at] { own.can_afford(booking.span, done) }
+
+    needed = own.minutes_needed(booking.span, year)
+    left = own.line.allowance - own.minutes_closed(year)
+    if needed > left { conflicts.push(:allowance(Overrun { year, needed, left })) }
+  }
+
+  conflicts
+}
