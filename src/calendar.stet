@@ -6,7 +6,7 @@ const days_per_400_years = 146_097
 const days_before_1970 = 719_528
 
 // The years are those that a date can be written in, 0 to 9999.
-const end_of_time = 25 * days_per_400_years * minutes_per_day
+pub const end_of_time = 25 * days_per_400_years * minutes_per_day
 
 pub type Year = Int where 0 <= it <= 9999
 
@@ -64,7 +64,7 @@ fn year_start(year: Int) -> Time {
 
 pub fn year_span(year: Year) -> Span { Span { start: year_start(year), end: year_start(year + 1) } }
 
-fn year_of(minute: Time) -> Year {
+pub fn year_of(minute: Time) -> Year {
   require minute < end_of_time
   claim year_start(result) <= minute < year_start(result + 1)
 

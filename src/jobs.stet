@@ -1,5 +1,5 @@
 // The work that teams ask to do, and which jobs can't be done side by side.
-import ./calendar { Minutes, Time }
+import ./calendar { Minutes, Span, Time }
 
 pub type JobMinutes = Minutes where it > 0
 
@@ -13,6 +13,11 @@ pub data Job {
   deadline: Time,                 // The job has to be finished by then.
   not_before: Time = 0,           // The job can't start before this.
   incompatible: List<Text> = [],  // The activities that can't share a section with it.
+}
+
+// How much of a window falls between the job's dates.
+pub fn Job.minutes_available(self, window: Span) -> Minutes {
+  max(min(window.end, @deadline) - max(window.start, @not_before), 0)
 }
 
 // Whether the jobs can't share a section. It's enough for either of them to say so.
