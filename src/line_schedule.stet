@@ -1,6 +1,7 @@
 // The closures of one line, and the rules that concern that line alone.
 import ./calendar { Minutes, Span, Time, Year, year_span }
 import ./closures { Booking, Closure, clash }
+import ./jobs { Job }
 import ./network { Line }
 
 pub type LineSchedule { pub readonly line: Line, pub readonly closures: List<Closure> }
@@ -18,10 +19,13 @@ pub spec fn closed_during(closures: [Closure], period: Span) -> Int {
   closures.sum(closure => closure.span.shared_minutes(period))
 }
 
+pub spec fn is_on(job: Job, line: Line) -> Bool {
+  job.line == line.name and every section in job.sections { line.sections.has(section) }
+}
+
 // The job is on its own line and sections, between its own dates, and inside one window.
 pub spec fn is_as_requested(booking: Booking, line: Line) -> Bool {
-  booking.job.line == line.name
-    and (every section in booking.job.sections { line.sections.has(section) })
+  is_on(booking.job.value, line)
     and booking.job.not_before <= booking.span.start
     and booking.span.end <= booking.job.deadline
     and any window in line.windows { window.contains(booking.span) }

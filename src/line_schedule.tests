@@ -1,4 +1,3 @@
-import ./jobs { Job }
 import ./samples { booked, coast, span, survey }
 
 test "a job joins the closures that it touches, and leaves the others" {

@@ -1,0 +1,134 @@
+// The library's entry point. `plan` answers a list of jobs in order of urgency, and `Plan.request`
+// fits in one more.
+import ./calendar { Minutes, Span }
+import ./closures { Booking }
+import ./jobs { Job }
+import ./line_schedule { is_on }
+import ./network { Network }
+import ./schedule { Conflict, Schedule }
+import ./search
+
+pub type Outcome =
+  | granted(Span)
+  | no_window(longest: Minutes)  // The line can't close for long enough between the job's dates.
+  | blocked(nearest: Span, conflicts: List<Conflict>)  // What was in the way of the nearest miss.
+
+pub data Answer { job: Job, outcome: Outcome }
+
+pub type Plan {
+  pub readonly schedule: Schedule,
+  pub readonly answers: List<Answer>,  // These are in the order in which they were decided.
+  job_ids: Set<Text>,
+}
+  // The schedule has every job that was granted, at the time that it was told, and no other job.
+  claim every booking: Booking {
+    @schedule.has(booking) == any answer in @answers { grants(answer, booking) }
+  }
+  // A job is never blocked without a conflict to show for it.
+  claim every answer in @answers {
+    if answer.outcome is :blocked(_, conflicts) { not conflicts.is_empty() }
+  }
+
+spec fn grants(answer: Answer, booking: Booking) -> Bool {
+  answer.job == booking.job.value and answer.outcome == :granted(booking.span)
+}
+
+// A job that doesn't make sense on this network, as opposed to one that doesn't fit.
+pub data InvalidJob { id: Text, problem: JobProblem }
+
+pub type JobProblem =
+  | repeated_id
+  | unknown_line(Text)
+  | no_sections
+  | unknown_section(Text)
+  | unknown_activity(Text)
+
+pub fn plan(network: Network, requested: [Job]) -> Plan {
+  // Every job gets one answer, and those with earlier deadlines get theirs first.
+  claim if succeeds {
+    result.schedule.network == network
+      and is_permutation(result.answers.map(answer => answer.job), requested)
+      and every j in 0..result.answers.size {
+        every i in 0..j {
+          result.answers[i].job.deadline <= result.answers[j].job.deadline
+        }
+      }
+  }
+
+  queue = jobs.by_urgency(requested)
+  var planned = Plan(network)
+  for at, job in queue {
+    invariant planned.schedule.network == network
+    invariant planned.answers.map(answer => answer.job) == queue[..at]
+
+    _ = planned.request(job)
+  }
+
+  planned
+}
+
+pub fn Plan.new(network: Network) -> Plan {
+  claim result.schedule.network == network and result.answers.is_empty()
+
+  Plan { schedule: Schedule(network), answers: [], job_ids: Set() }
+}
+
+// Grants the job if it fits around those that have been granted, however urgent it is.
+pub fn Plan.request(edit self, job: Job) -> Outcome {
+  claim @schedule.network == old @schedule.network
+
+  // No earlier answer changes.
+  claim if succeeds { @answers == old @answers + [Answer { job, outcome: result }] }
+  claim if fails { identical(self, old self) }
+
+  line = @find_line(job) catch problem { fail InvalidJob { id: job.id, problem } }
+  outcome = decide(edit @schedule, line, job)
+  @job_ids.add(job.id)
+  @answers.push(Answer { job, outcome })
+  outcome
+}
+
+// Checks the job, and returns the index of its line.
+fn Plan.find_line(self, job: Job) -> Size {
+  claim if succeeds {
+    result < @schedule.lines.size and is_on(job, @schedule.lines[result].line)
+  }
+
+  if @job_ids.has(job.id) { fail JobProblem.repeated_id }
+  index = @schedule.lines.find_where(each => each.line.name == job.line)
+    else fail JobProblem.unknown_line(job.line)
+
+  // With no section, a job would slip past every incompatibility.
+  if job.sections.is_empty() { fail JobProblem.no_sections }
+  for section in job.sections {
+    if not @schedule.lines[index].line.sections.has(section) {
+      fail JobProblem.unknown_section(section)
+    }
+  }
+
+  for activity in [job.activity] + job.incompatible {
+    if not @schedule.network.activities.has(activity) { fail JobProblem.unknown_activity(activity) }
+  }
+
+  index
+}
+
+fn decide(edit schedule: Schedule, line: Size, job: Job) -> Outcome {
+  require line < schedule.lines.size
+  proved require is_on(job, schedule.lines[line].line)
+  claim schedule.network == old schedule.network
+  claim every booking: Booking {
+    schedule.has(booking)
+      == ((old schedule).has(booking) or grants(Answer { job, outcome: result }, booking))
+  }
+
+  claim if result is :blocked(_, conflicts) { not conflicts.is_empty() }
+
+  span = search.best_span(schedule, line, job) else {
+    windows = schedule.lines[line].line.windows
+    return :no_window(windows.map(window => job.minutes_available(window)).max() else 0)
+  }
+
+  conflicts = schedule.book(line, Booking { job: Frozen.of(job), span })
+  if conflicts.is_empty() { :granted(span) } else { :blocked(span, conflicts) }
+}
