@@ -20,6 +20,17 @@ pub type NetworkError =
   | own_diversion(line: Text)
   | unknown_diversion(line: Text, diversion: Text)
 
+pub NetworkError is Shown {
+  fn text(self) -> LogLine {
+    match self {
+      :repeated_line(line) => "two lines are named {line}"
+      :repeated_section(section) => "section {section} is on two lines"
+      :own_diversion(line) => "line {line} can't be its own diversion"
+      :unknown_diversion(line, diversion) => "line {line} has an unknown diversion, {diversion}"
+    }
+  }
+}
+
 // Each line's windows are in order here, and those that touched have been joined.
 pub type Network { pub readonly lines: List<Line>, pub readonly activities: List<Text> }
   claim every line in @lines { line.diversion != line.name }

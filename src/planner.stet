@@ -43,6 +43,18 @@ pub type JobProblem =
   | unknown_section(Text)
   | unknown_activity(Text)
 
+pub InvalidJob is Shown {
+  fn text(self) -> LogLine {
+    match @problem {
+      :repeated_id => "two jobs have the id {@id}"
+      :unknown_line(line) => "job {@id} is on an unknown line, {line}"
+      :no_sections => "job {@id} has no sections"
+      :unknown_section(section) => "job {@id} needs section {section}, which isn't on its line"
+      :unknown_activity(activity) => "job {@id} names an unknown activity, {activity}"
+    }
+  }
+}
+
 pub fn plan(network: Network, requested: [Job]) -> Plan {
   // Every job gets one answer, and those with earlier deadlines get theirs first.
   claim if succeeds {
