@@ -1,14 +1,18 @@
-// closure-hours [FILE]
+// closure-hours [--json] [FILE]
 //
 // Reads a network and its jobs from the named file or standard input, and prints their plan.
 import cli
 import io
 import ./input
+import ./json_report
 import ./planner
 import ./text_report
 
 // Shares a railway's closure hours among the jobs in a JSON file.
-data Options { file: cli.File? }
+data Options {
+  file: cli.File?,
+  json: Bool,  // print the plan as JSON
+}
 
 Options is cli.Cli { file as "FILE" }
 
@@ -20,7 +24,8 @@ fn make_plan(file: cli.File?) -> planner.Plan {
 fn main() -> u8 {
   options = cli.read<Options>("closure-hours") catch e { return cli.report(e) }
   plan = make_plan(options.file) catch e { return io.report(2, "closure-hours: {e}") }
-  io.with_stdout(add => add(text_report.write(plan))) catch e {
+  report = if options.json { json_report.write(plan) } else { text_report.write(plan) }
+  io.with_stdout(add => add(report)) catch e {
     return io.report(3, "closure-hours: the output is incomplete: {e}")
   }
 

@@ -3,6 +3,7 @@ import server/scenarios { CommandResult, run_command, start_command }
 
 const march: Str = embed "../examples/march.json"
 const march_report: Str = embed "../examples/march.txt"
+const march_json_report: Str = embed "../examples/march.plan.json"
 
 fn with_tool(scene: fn()) {
   scenarios.run(main, autostart: false, files: [("march.json", march)], scene)
@@ -12,6 +13,12 @@ test "the example, from a file or from standard input" with scenarios {
   with_tool(() => {
     expect run_command("march.json") == CommandResult { stdout: march_report }
     expect run_command("", input: march) == CommandResult { stdout: march_report }
+  })
+}
+
+test "the example as JSON" with scenarios {
+  with_tool(() => {
+    expect run_command("--json march.json") == CommandResult { stdout: march_json_report }
   })
 }
 
