@@ -29,8 +29,6 @@ pub fn Span.overlaps(self, other: Span) -> Bool {
   // Spans overlap exactly when they have a minute in common.
   claim result == any minute: Time { @has(minute) and other.has(minute) }
 
-  spec first = max(@start, other.start)
-  prove if @start < other.end and other.start < @end { @has(first) and other.has(first) }
   @start < other.end and other.start < @end
 }
 

@@ -56,8 +56,6 @@ pub fn LineSchedule.at_work(self, span: Span) -> List<Booking> {
   var found = List<Booking>()
   for closure in @closures {
     if not closure.span.overlaps(span) { continue }
-    spec first = max(closure.span.start, span.start)
-    prove closure.span.has(first)
     found.append(closure.bookings.filter(booking => booking.span.overlaps(span)))
   }
 
@@ -123,26 +121,13 @@ pub fn LineSchedule.add(edit self, booking: Booking) {
   for at, closure in replace(edit @closures, []) {
     // The shared closure has only grown as far as the closures that it has taken in.
     invariant shared.span.contains(booking.span)
-    invariant every span: Span {
-      if shared.span.overlaps(span) {
-        booking.span.overlaps(span) or any taken in before { taken.span.overlaps(span) }
-      }
-    }
 
     invariant every later in before[at..] {
       shared.span.end == booking.span.end or shared.span.end < later.span.start
     }
 
-    invariant every later in before[at..] {
-      shared.span.start == booking.span.start or booking.span.start < later.span.start
-    }
-
     invariant every other in others {
       before[..at].has(other) and not other.span.touches(shared.span)
-    }
-
-    invariant every j in 0..others.size {
-      every i in 0..j { others[i].span.end < others[j].span.start }
     }
 
     invariant every other: Booking {

@@ -71,7 +71,6 @@ fn check_distinct(lines: [Line]) {
 
   var names = Set<Text>(), sections = Set<Text>()
   for at, line in lines {
-    invariant are_distinct(lines[..at])
     invariant every earlier in lines[..at] {
       names.has(earlier.name) and every section in earlier.sections { sections.has(section) }
     }

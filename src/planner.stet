@@ -70,7 +70,6 @@ pub fn plan(network: Network, requested: [Job]) -> Plan {
   queue = jobs.by_urgency(requested)
   var planned = Plan(network)
   for at, job in queue {
-    invariant planned.schedule.network == network
     invariant planned.answers.map(answer => answer.job) == queue[..at]
 
     _ = planned.request(job)

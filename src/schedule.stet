@@ -150,7 +150,6 @@ fn Schedule.allowance_conflicts(self, line: Size, booking: Booking) -> List<Conf
   own = @lines[line]
   var conflicts = List<Conflict>()
   years = booking.span.years()
-  prove every year: Year { years.has(year) or own.can_afford(booking.span, year) }
   for at, year in years {
     invariant conflicts.is_empty()
       == every done in years[..at] { own.can_afford(booking.span, done) }
