@@ -17,6 +17,12 @@ pub data Job {
 
 // How much of a window falls between the job's dates.
 pub fn Job.minutes_available(self, window: Span) -> Minutes {
+  claim every span: Span {
+    if window.contains(span) and @not_before <= span.start and span.end <= @deadline {
+      span.minutes() <= result
+    }
+  }
+
   max(min(window.end, @deadline) - max(window.start, @not_before), 0)
 }
 

@@ -3,7 +3,7 @@
 import ./calendar { Minutes, Span }
 import ./closures { Booking }
 import ./jobs { Job }
-import ./line_schedule { is_on }
+import ./line_schedule { is_as_requested, is_on }
 import ./network { Network }
 import ./schedule { Conflict, Schedule }
 import ./search
@@ -31,6 +31,23 @@ pub type Plan {
 
 spec fn grants(answer: Answer, booking: Booking) -> Bool {
   answer.job == booking.job.value and answer.outcome == :granted(booking.span)
+}
+
+spec fn is_explained(schedule: Schedule, line: Size, job: Job, outcome: Outcome) -> Bool {
+  require line < schedule.lines.size
+
+  own = schedule.lines[line].line
+  match outcome {
+    :granted(span) => span.minutes() == job.minutes
+    :no_window(longest) => longest < job.minutes
+      and every window in own.windows { job.minutes_available(window) <= longest }
+    :blocked(span, conflicts) => {
+      if span.minutes() != job.minutes { return false }
+      booking = Booking { job: Frozen.of(job), span }
+      is_as_requested(booking, own)
+        and every conflict in conflicts { schedule.is_real(conflict, line, booking) }
+    }
+  }
 }
 
 // A job that doesn't make sense on this network, as opposed to one that doesn't fit.
@@ -92,6 +109,14 @@ pub fn Plan.request(edit self, job: Job) -> Outcome {
   claim if succeeds { @answers == old @answers + [Answer { job, outcome: result }] }
   claim if fails { identical(self, old self) }
 
+  // The reason for a refusal is true of the job's line, as the schedule stood.
+  claim if succeeds {
+    any line in 0..(old @schedule).lines.size {
+      (old @schedule).lines[line].line.name == job.line
+        and is_explained(old @schedule, line, job, result)
+    }
+  }
+
   line = @find_line(job) catch problem { fail InvalidJob { id: job.id, problem } }
   outcome = decide(edit @schedule, line, job)
   @job_ids.add(job.id)
@@ -134,6 +159,7 @@ fn decide(edit schedule: Schedule, line: Size, job: Job) -> Outcome {
   }
 
   claim if result is :blocked(_, conflicts) { not conflicts.is_empty() }
+  claim is_explained(old schedule, line, job, result)
 
   span = search.best_span(schedule, line, job) else {
     windows = schedule.lines[line].line.windows
