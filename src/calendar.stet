@@ -21,9 +21,13 @@ pub data Span { start: Time, end: Time } where start < end, "must end after it s
 
 pub fn Span.minutes(self) -> Minutes { @end - @start }
 
-pub fn Span.contains(self, other: Span) -> Bool { @start <= other.start and other.end <= @end }
-
 pub spec fn Span.has(self, minute: Int) -> Bool { @start <= minute < @end }
+
+pub fn Span.contains(self, other: Span) -> Bool {
+  claim result == (@has(other.start) and @has(other.end - 1))
+
+  @start <= other.start and other.end <= @end
+}
 
 pub fn Span.overlaps(self, other: Span) -> Bool {
   // Spans overlap exactly when they have a minute in common.
@@ -42,6 +46,16 @@ pub fn Span.joined(self, other: Span) -> Span {
 
 pub fn Span.shared_minutes(self, other: Span) -> Minutes {
   max(min(@end, other.end) - max(@start, other.start), 0)
+}
+
+// The claims about allowances measure with `shared_minutes`, so this shows that it counts right.
+pub proof fn shared_minutes_are_counted(a: Span, b: Span) {
+  decreases a.end
+  claim a.shared_minutes(b) == range_list(a.start, a.end).count(minute => b.has(minute))
+
+  if a.minutes() > 1 {
+    shared_minutes_are_counted(Span { start: a.start, end: a.end - 1 }, b)
+  }
 }
 
 // The years that have at least one of this span's minutes.

@@ -61,8 +61,10 @@ pub spec fn Schedule.is_real(self, conflict: Conflict, line: Size, booking: Book
 
   own = @lines[line]
   match conflict {
-    :diversion(other) => other.span.overlaps(booking.span)
-      and any paired in @lines { paired.line.is_paired_with(own.line) and paired.has(other) }
+    :diversion(other) => other.span.overlaps(booking.span) and any paired in @lines {
+      paired.has(other)
+        and (own.line.diversion == paired.line.name or paired.line.diversion == own.line.name)
+    }
     :incompatible(other, section) => own.has(other)
       and clash(other, booking)
       and other.job.sections.has(section)
