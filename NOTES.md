@@ -23,3 +23,22 @@ SPEC.md is a short brief, so these are my readings of it.
 6. Sharing a closure never costs a job more than closing the line alone would.
 7. Every job gets one answer. It's refused only if it fits nowhere beside the more urgent jobs, and
    the conflict that's named is real.
+
+## Other rules
+- A closure shuts the whole line. Sections only decide which jobs can work at the same time.
+- A job runs in one piece, and isn't split over nights. Windows that overlap or touch count as one.
+- Times that are back to back don't clash, so a diversion may close in the minute that its line
+  opens. Back-to-back jobs on one line are in one closure, and share its charge.
+- Two jobs are incompatible if either lists the other's activity. A job may list its own.
+- Two lines that divert over the same third line may be closed together.
+- A leftover minute goes to the job that lost most by rounding down, or in a tie to the one that
+  starts first, and then to the first id. A job that joins a closure changes the others' charges.
+- A refused job's best time is the one with the fewest jobs in its way, then the smallest overrun of
+  the allowance, then the fewest extra minutes, then the earliest start.
+- A refusal describes the schedule at that job's turn, so the allowance that it calls left may have
+  gone to less urgent jobs since.
+- Nothing reads today's date, so windows in the past are used like any others.
+- No plan is made if the input repeats a line's name or a job's id, puts a section on two lines,
+  makes a line its own diversion, has a job with no section, or names an unknown line, section or
+  activity. The command also turns away unknown fields and blank names. Names are compared exactly.
+- A job whose deadline is before its `not_before` isn't an error. It's refused for want of a window.
