@@ -82,9 +82,12 @@ fn refusal_lines(answer: Answer) -> List<Text> {
 
 fn describe(conflict: Conflict, job: Job) -> Text {
   match conflict {
-    :diversion(other) => "{other.job.line} can't be closed with {job.line}, and {other.job.id} closes it {from_and_to(other.span)}"
-    :incompatible(other, section) => "{other.job.id} ({other.job.activity}) is incompatible, and has {section} {from_and_to(other.span)}"
-    :allowance(overrun) => "it needed {minutes(overrun.needed)} of the {overrun.year} allowance, which had {overrun.left} left"
+    :diversion(other) => "{other.job.line} can't be closed with {job.line}, "
+      + "and {other.job.id} closes it {from_and_to(other.span)}"
+    :incompatible(other, section) => "{other.job.id} ({other.job.activity}) is incompatible, "
+      + "and has {section} {from_and_to(other.span)}"
+    :allowance(overrun) => "it needed {minutes(overrun.needed)} of the {overrun.year} allowance, "
+      + "which had {overrun.left} left"
   }
 }
 

@@ -73,7 +73,7 @@ def check_closure(closure, line, jobs):
         assert max(job["not_before"], span["start"]) <= slot["start"]
         assert slot["end"] <= min(job["deadline"], span["end"])
         assert all(other_slot["start"] <= slot["start"] for _, other_slot in at_work)
-        at_work = [(other, other_slot) for other, other_slot in at_work if overlap(slot, other_slot)]
+        at_work = [(other, when) for other, when in at_work if overlap(slot, when)]
         for other, _ in at_work:
             if set(job["sections"]) & set(other["sections"]):
                 assert job["activity"] not in other["incompatible"]
