@@ -49,26 +49,28 @@ pub fn Closure.joined(take self, other: Closure) -> Closure {
 
 pub data Charge { booking: Booking, minutes: Minutes }
 
+// Whether these charges are a fair way to divide a closure of this length.
+pub spec fn are_fair(charges: [Charge], closed: Int) -> Bool {
+  worked = charges.sum(charge => charge.booking.job.minutes)
+
+  // The minutes charged add up exactly to the minutes closed.
+  charges.sum(charge => charge.minutes) == closed and every charge in charges {
+    length = charge.booking.job.minutes
+
+    // Each is less than a minute away from the job's exact share, and sharing never costs a job
+    // more than closing the line alone would.
+    (charge.minutes - 1) * worked < closed * length < (charge.minutes + 1) * worked
+      and charge.minutes <= length
+  }
+}
+
 type WholeMinutes = Decimal(0)
 
 // Divides the closure's minutes among its jobs, in proportion to their lengths. Minutes that are
 // left over go to the jobs that lost most by rounding down.
 pub fn Closure.charges(self) -> List<Charge> {
   claim result.map(charge => charge.booking) == @bookings
-
-  // The minutes charged add up exactly to the minutes closed.
-  claim result.sum(charge => charge.minutes) == @span.minutes()
-
-  // Each charge is less than a minute away from the job's exact share.
-  spec worked = @bookings.sum(booking => booking.job.minutes)
-  claim every charge in result {
-    (charge.minutes - 1) * worked
-      < @span.minutes() * charge.booking.job.minutes
-      < (charge.minutes + 1) * worked
-  }
-
-  // Sharing never costs a job more than closing the line alone would.
-  claim every charge in result { charge.minutes <= charge.booking.job.minutes }
+  claim are_fair(result, @span.minutes())
 
   lengths: List<Int> = @bookings.map(booking => Int(booking.job.minutes))
   shares = WholeMinutes(@span.minutes()).split_by_weights(lengths) else panic("a closure has a job")

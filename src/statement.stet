@@ -1,14 +1,24 @@
 // What planners are sent about a schedule: the closure list, each team's bill, and how much of each
 // allowance is used.
 import ./calendar { Minutes, Span, Year, year_span }
-import ./closures { Charge }
+import ./closures { Charge, Closure, are_fair }
 import ./line_schedule { LineSchedule, closed_during }
 import ./schedule { Schedule }
 
 pub data ListedClosure { line: Text, span: Span, charges: List<Charge> }
 
-spec fn is_paid_for(closure: ListedClosure) -> Bool {
-  closure.charges.sum(charge => charge.minutes) == closure.span.minutes()
+spec fn ListedClosure.shows(self, line: LineSchedule, closure: Closure) -> Bool {
+  @line == line.line.name
+    and @span == closure.span
+    and @charges.map(charge => charge.booking) == closure.bookings
+}
+
+spec fn are_apart(list: [ListedClosure]) -> Bool {
+  every j in 0..list.size {
+    every i in 0..j {
+      list[i].line != list[j].line or not list[i].span.touches(list[j].span)
+    }
+  }
 }
 
 spec fn minutes_closed(lines: [LineSchedule]) -> Int {
@@ -17,16 +27,26 @@ spec fn minutes_closed(lines: [LineSchedule]) -> Int {
 
 // Every line's closures, in the order that they start.
 pub fn closure_list(schedule: Schedule) -> List<ListedClosure> {
-  // Each is one of the schedule's closures, and is charged for exactly its length.
-  claim every listed in result {
-    is_paid_for(listed) and any line in schedule.lines {
-      line.line.name == listed.line and any closure in line.closures {
-        closure.span == listed.span
-          and closure.bookings == listed.charges.map(charge => charge.booking)
-      }
+  // The list has all of the schedule's closures, and no others.
+  claim every line in schedule.lines {
+    every closure in line.closures {
+      any listed in result { listed.shows(line, closure) }
     }
   }
 
+  claim every listed in result {
+    any line in schedule.lines {
+      any closure in line.closures { listed.shows(line, closure) }
+    }
+  }
+
+  // It's in order, and no minute of a line is listed twice.
+  claim every j in 0..result.size {
+    every i in 0..j { result[i].span.start <= result[j].span.start }
+  }
+
+  claim are_apart(result)
+  claim every listed in result { are_fair(listed.charges, listed.span.minutes()) }
   claim result.sum(listed => listed.span.minutes()) == minutes_closed(schedule.lines)
 
   var list = List<ListedClosure>()
