@@ -66,19 +66,55 @@ pub fn closure_list(schedule: Schedule) -> List<ListedClosure> {
 
 pub data TeamTotal { team: Text, minutes: Int }
 
+spec fn charged_to(team: Text, charges: [Charge]) -> Int {
+  charges.sum(charge => if charge.booking.job.team == team { charge.minutes } else { 0 })
+}
+
+spec fn bill(team: Text, list: [ListedClosure]) -> Int {
+  list.sum(listed => charged_to(team, listed.charges))
+}
+
+spec fn takes_part(team: Text, charges: [Charge]) -> Bool {
+  any charge in charges { charge.booking.job.team == team }
+}
+
 // The minutes charged to each team that has a job in the schedule, in order of their names.
 pub fn team_totals(schedule: Schedule) -> List<TeamTotal> {
   // The minutes charged to teams add up exactly to the minutes closed.
   claim result.sum(total => total.minutes) == minutes_closed(schedule.lines)
 
+  // A team pays what the closure list charges its own jobs, and nothing else.
+  claim every total in result { total.minutes == bill(total.team, closure_list(schedule)) }
+
+  // Each team that's in the closure list has one row, and no other team has any.
+  claim every team: Text {
+    result.any(total => total.team == team)
+      == any listed in closure_list(schedule) { takes_part(team, listed.charges) }
+  }
+
+  claim result.all_distinct(total => total.team)
+
   list = closure_list(schedule)
   var totals = Map<Text, Int>()
   for at, closure in list {
     invariant totals.values().sum() == list[..at].sum(listed => listed.span.minutes())
+    invariant every team: Text { (totals.get(team) else 0) == bill(team, list[..at]) }
+    invariant every team: Text {
+      totals.has(team) == any listed in list[..at] { takes_part(team, listed.charges) }
+    }
 
     spec before = totals.values().sum()
     for i, charge in closure.charges {
       invariant totals.values().sum() == before + closure.charges[..i].sum(done => done.minutes)
+      invariant every team: Text {
+        (totals.get(team) else 0) == bill(team, list[..at]) + charged_to(team, closure.charges[..i])
+      }
+
+      invariant every team: Text {
+        totals.has(team)
+          == (takes_part(team, closure.charges[..i])
+            or any listed in list[..at] { takes_part(team, listed.charges) })
+      }
 
       totals.get_or_insert(charge.booking.job.team, 0) += charge.minutes
     }
@@ -88,6 +124,14 @@ pub fn team_totals(schedule: Schedule) -> List<TeamTotal> {
 }
 
 pub data Usage { line: Text, year: Year, minutes_closed: Int, allowance: Minutes }
+
+spec fn has_row(rows: [Usage], line: LineSchedule, year: Year) -> Bool {
+  any usage in rows { usage.line == line.line.name and usage.year == year }
+}
+
+spec fn has_every_year(rows: [Usage], line: LineSchedule) -> Bool {
+  every year: Year { line.is_open(year_span(year)) or has_row(rows, line, year) }
+}
 
 // A row for each line and each year in which it closes.
 pub fn allowance_usage(schedule: Schedule) -> List<Usage> {
@@ -100,11 +144,20 @@ pub fn allowance_usage(schedule: Schedule) -> List<Usage> {
     }
   }
 
+  // No year in which a line closes is left out.
+  claim every line in schedule.lines { has_every_year(result, line) }
+
   var rows = List<Usage>()
-  for line in schedule.lines {
+  for at, line in schedule.lines {
+    invariant every done in schedule.lines[..at] { has_every_year(rows, done) }
+
     var years = line.closures.flat_map(closure => closure.span.years())
     years.dedup()
-    for year in years {
+    prove every year: Year { line.is_open(year_span(year)) or years.has(year) }
+    for i, year in years {
+      invariant every done in schedule.lines[..at] { has_every_year(rows, done) }
+      invariant every done in years[..i] { has_row(rows, line, done) }
+
       rows.push(Usage {
         line: line.line.name,
         year,
