@@ -46,11 +46,17 @@ pub spec fn Schedule.has(self, booking: Booking) -> Bool {
 pub spec fn Schedule.has_room(self, line: Size, booking: Booking) -> Bool {
   require line < @lines.size
 
+  @is_clear(line, booking) and every year: Year { @lines[line].can_afford(booking.span, year) }
+}
+
+// Whether it would meet no rival on its own line, and no closure on a line that's paired with that.
+pub spec fn Schedule.is_clear(self, line: Size, booking: Booking) -> Bool {
+  require line < @lines.size
+
   own = @lines[line]
-  (every year: Year { own.can_afford(booking.span, year) })
-    and (every other: Booking {
-      if own.has(other) { not clash(other, booking) }
-    })
+  (every other: Booking {
+    if own.has(other) { not clash(other, booking) }
+  })
     and every paired in @lines {
       if paired.line.is_paired_with(own.line) { paired.is_open(booking.span) }
     }

@@ -1,7 +1,12 @@
 // Looks for the best time for a job. This only proposes one, and `Schedule.book` decides, so a
 // mistake here can't break a safety rule.
-import ./calendar { Span, Time, Year, year_of, year_span }
-import ./jobs { Job }
+part proofs/outlook
+
+import ./calendar { Minutes, Span, Time, Year, year_of, year_span }
+import ./closures { Booking, Closure, clash }
+import ./jobs { Job, JobMinutes, are_rivals }
+import ./line_schedule { LineSchedule, closed_during, open_during }
+import ./network { Line }
 import ./schedule { Schedule }
 
 // How well a start suits the job. Lower is better, and earlier fields count first. The job can be
@@ -42,20 +47,48 @@ pub fn best_span(schedule: Schedule, line: Size, job: Job) -> Span? {
 
 // What one job is up against, arranged so that any start can be ranked by a few binary searches.
 type Outlook {
-  minutes: Int,
-  allowance: Int,
+  minutes: JobMinutes,
+  allowance: Minutes,
   closed: List<Span>,
   closed_totals: List<Int>,  // Item i is the number of minutes in the first i closures.
+  obstacles: ProofOnly<List<Span>>,
   obstacle_starts: List<Time>,
   obstacle_ends: List<Time>,
   turning_points: List<Int>,  // The starts at which an end of the job meets an end of any of these.
 }
+  claim are_apart(@closed)
+  claim @closed_totals.size == @closed.size + 1
+    and every i, total in @closed_totals { total == @closed[..i].sum(span => span.minutes()) }
+  claim every year: Year {
+    closed_until(@closed, year_span(year).end) - closed_until(@closed, year_span(year).start)
+      <= @allowance
+  }
+  claim @obstacle_starts.is_sorted() and @obstacle_ends.is_sorted()
+  claim is_permutation(@obstacle_starts, @obstacles.map(span => span.start))
+  claim is_permutation(@obstacle_ends, @obstacles.map(span => span.end))
 
 fn Outlook.new(schedule: Schedule, line: Size, job: Job) -> Outlook {
+  require line < schedule.lines.size
+  claim result.minutes == job.minutes
+
+  // It agrees with the schedule on where there's room for the job, and on what that would cost.
+  claim every booking: Booking {
+    if booking.job.value == job {
+      result.is_free(booking.span.start) == schedule.has_room(line, booking)
+        and result.newly_closed(booking.span.start)
+          == open_during(schedule.lines[line].closures, booking.span, booking.span)
+    }
+  }
+
   own = schedule.lines[line]
   closed = own.closures.map(closure => closure.span)
   var closed_totals: List<Int> = [0]
-  for i, span in closed { closed_totals.push(closed_totals[i] + span.minutes()) }
+  for i, span in closed {
+    invariant closed_totals.size == i + 1
+      and every n, total in closed_totals { total == closed[..n].sum(done => done.minutes()) }
+
+    closed_totals.push(closed_totals[i] + span.minutes())
+  }
 
   obstacles = find_obstacles(schedule, line, job)
   var turning_points = List<Int>()
@@ -65,25 +98,76 @@ fn Outlook.new(schedule: Schedule, line: Size, job: Job) -> Outlook {
 
   turning_points.sort()
   turning_points.dedup()
-  Outlook {
+  prove every year: Year {
+    closed_until(closed, year_span(year).end) - closed_until(closed, year_span(year).start)
+      <= own.line.allowance
+  } by {
+    same_minutes(own.closures, year_span(year), year_span(year))
+  }
+
+  outlook = Outlook {
     minutes: job.minutes,
     allowance: own.line.allowance,
     closed,
     closed_totals,
+    obstacles: proof_only(obstacles),
     obstacle_starts: obstacles.map(span => span.start).sorted(),
     obstacle_ends: obstacles.map(span => span.end).sorted(),
     turning_points,
   }
+
+  prove every booking: Booking {
+    if booking.job.value == job {
+      outlook.is_free(booking.span.start) == schedule.has_room(line, booking)
+        and outlook.newly_closed(booking.span.start)
+          == open_during(own.closures, booking.span, booking.span)
+    }
+  } by {
+    clear_of_obstacles(schedule, line, obstacles, booking)
+    same_minutes(own.closures, booking.span, booking.span)
+    prove every year: Year {
+      (outlook.excess(booking.span.start, year_span(year)) <= 0)
+        == own.can_afford(booking.span, year)
+    } by {
+      same_minutes(own.closures, booking.span, year_span(year))
+    }
+  }
+
+  outlook
 }
 
 // The times of the booked jobs that this one can't run beside.
 fn find_obstacles(schedule: Schedule, line: Size, job: Job) -> List<Span> {
+  require line < schedule.lines.size
+  spec own = schedule.lines[line].line
+  claim every span: Span {
+    result.has(span) == any other in schedule.lines { obstructs(other, own, job, span) }
+  }
+
   var obstacles = List<Span>()
   for index, other in schedule.lines {
+    invariant every span: Span {
+      obstacles.has(span) == any done in schedule.lines[..index] { obstructs(done, own, job, span) }
+    }
+
     is_paired = other.line.is_paired_with(schedule.lines[line].line)
     if not is_paired and index != line { continue }
-    for closure in other.closures {
-      for booking in closure.bookings {
+    spec before = obstacles
+    for at, closure in other.closures {
+      invariant every span: Span {
+        obstacles.has(span)
+          == (before.has(span) or any done in other.closures[..at] {
+            has_obstacle(done.bookings, is_paired, job, span)
+          })
+      }
+
+      spec earlier = obstacles
+      for i, booking in closure.bookings {
+        invariant every span: Span {
+          obstacles.has(span)
+            == (earlier.has(span) or has_obstacle(closure.bookings[..i], is_paired, job, span))
+        }
+
         if is_paired or job.contested_section(booking.job.value) is not none {
           obstacles.push(booking.span)
         }
@@ -133,13 +217,25 @@ fn Outlook.best_between(self, earliest: Time, latest: Time) -> Rank {
 fn Outlook.span_from(self, start: Time) -> Span { Span { start, end: start + @minutes } }
 
 fn Outlook.rank(self, start: Time) -> Rank {
-  claim result.start == start
+  claim result.start == start and @is_right(result)
 
   span = @span_from(start)
   begun = @obstacle_starts.partition_point(time => time < span.end)
   finished = @obstacle_ends.partition_point(time => time <= span.start)
+  proof counts_obstacles(self, span, begun, finished)
   var over = 0
-  for year in year_of(span.start)..=year_of(span.end - 1) { over += @overrun(span, year) }
+  (first, last) = (year_of(span.start), year_of(span.end - 1))
+  for year in first..last + 1 {
+    invariant over >= 0
+      and (over == 0) == every done in first..year { @excess(start, year_span(done)) <= 0 }
+
+    over += @overrun(span, year)
+  }
+
+  prove every year: Year {
+    first <= year <= last or @excess(start, year_span(year)) <= 0
+  }
+
   Rank {
     jobs_in_the_way: begun - finished,
     minutes_over_allowance: over,
@@ -150,6 +246,10 @@ fn Outlook.rank(self, start: Time) -> Rank {
 
 // How far closing the line for `span` would take one of the span's years over the allowance.
 fn Outlook.overrun(self, span: Span, year: Year) -> Int {
+  claim if span.minutes() == @minutes and span.overlaps(year_span(year)) {
+    result == max(@excess(span.start, year_span(year)), 0)
+  }
+
   period = year_span(year)
   (start, end) = (max(span.start, period.start), min(span.end, period.end))
   needed = end - start - @closed_between(start, end)
@@ -157,11 +257,16 @@ fn Outlook.overrun(self, span: Span, year: Year) -> Int {
 }
 
 fn Outlook.closed_between(self, start: Time, end: Time) -> Int {
+  claim result == closed_until(@closed, end) - closed_until(@closed, start)
+
   @closed_before(end) - @closed_before(start)
 }
 
 fn Outlook.closed_before(self, time: Time) -> Int {
+  claim result == closed_until(@closed, time)
+
   finished = @closed.partition_point(span => span.end <= time)
+  proof closed_until_splits(@closed, finished, time)
   under_way = if @closed.get(finished) is some(span) { max(time - span.start, 0) } else { 0 }
   @closed_totals[finished] + under_way
 }
