@@ -2,6 +2,7 @@
 // it away if it's in conflict with what's there.
 import ./calendar { Span, Year, year_span }
 import ./closures { Booking, clash }
+import ./jobs { Job }
 import ./line_schedule { LineSchedule, closed_during, is_as_requested, open_during }
 import ./network { Network }
 
@@ -47,6 +48,15 @@ pub spec fn Schedule.has_room(self, line: Size, booking: Booking) -> Bool {
   require line < @lines.size
 
   @is_clear(line, booking) and every year: Year { @lines[line].can_afford(booking.span, year) }
+}
+
+// Whether the job could be done at this time, beside all that's booked.
+pub spec fn Schedule.fits(self, line: Size, job: Job, span: Span) -> Bool {
+  require line < @lines.size
+
+  if span.minutes() != job.minutes { return false }
+  booking = Booking { job: Frozen.of(job), span }
+  is_as_requested(booking, @lines[line].line) and @has_room(line, booking)
 }
 
 // Whether it would meet no rival on its own line, and no closure on a line that's paired with that.

@@ -1,4 +1,3 @@
-import ./jobs { Job }
 import ./samples { booked, inland, span, survey, tamping, two_lines }
 
 const coast_line = 0

@@ -1,6 +1,6 @@
 // Looks for the best time for a job. This only proposes one, and `Schedule.book` decides, so a
-// mistake here can't break a safety rule.
-part proofs/outlook
+// mistake here can't break a safety rule. The proof that no better time is missed is in proofs/.
+part proofs/outlook, proofs/sliding
 
 import ./calendar { Minutes, Span, Time, Year, year_of, year_span }
 import ./closures { Booking, Closure, clash }
@@ -20,6 +20,13 @@ type Rank {
 
 Rank is Ordered
 
+// Whether `a` would close the line for fewer extra minutes than `b`, or for as many and no later.
+pub spec fn is_no_worse(line: LineSchedule, a: Span, b: Span) -> Bool {
+  extra_for_a = open_during(line.closures, a, a)
+  extra_for_b = open_during(line.closures, b, b)
+  extra_for_a < extra_for_b or (extra_for_a == extra_for_b and a.start <= b.start)
+}
+
 // Returns the time that adds the fewest minutes to the line's closures, and the earliest if several
 // do. If every time has a conflict, it returns the nearest miss. It returns none if no window has
 // room for the job between its dates.
@@ -34,14 +41,34 @@ pub fn best_span(schedule: Schedule, line: Size, job: Job) -> Span? {
       and any window in windows { window.contains(span) }
   }
 
+  // If the job fits anywhere, then it fits at the time that's returned, and at no better one.
+  claim every span: Span {
+    if schedule.fits(line, job, span) {
+      result is some(best)
+        and schedule.fits(line, job, best)
+        and is_no_worse(schedule.lines[line], best, span)
+    }
+  }
+
   outlook = Outlook(schedule, line, job)
-  best = try schedule.lines[line].line.windows
-    .filter(window => job.minutes_available(window) >= job.minutes)
-    .map(window => {
-      earliest = max(window.start, job.not_before)
-      outlook.best_between(earliest, min(window.end, job.deadline) - job.minutes)
-    })
-    .min()
+  roomy =
+    schedule.lines[line].line.windows.filter(window => job.minutes_available(window) >= job.minutes)
+  ranks = roomy.map(window => {
+    earliest = max(window.start, job.not_before)
+    outlook.best_between(earliest, min(window.end, job.deadline) - job.minutes)
+  })
+
+  best = try ranks.min()
+  prove outlook.is_right(best)
+  prove every span: Span {
+    if schedule.fits(line, job, span) {
+      outlook.is_free(span.start) and outlook.beats(best, span.start)
+    }
+  } by {
+    prove any window in roomy { window.contains(span) }
+    prove any rank in ranks { outlook.beats(rank, span.start) }
+  }
+
   Span { start: best.start, end: best.start + job.minutes }
 }
 
@@ -63,6 +90,9 @@ type Outlook {
     closed_until(@closed, year_span(year).end) - closed_until(@closed, year_span(year).start)
       <= @allowance
   }
+  claim @turning_points.is_sorted()
+  claim every span in @closed { turns_at(@turning_points, span, @minutes) }
+  claim every span in @obstacles { turns_at(@turning_points, span, @minutes) }
   claim @obstacle_starts.is_sorted() and @obstacle_ends.is_sorted()
   claim is_permutation(@obstacle_starts, @obstacles.map(span => span.start))
   claim is_permutation(@obstacle_ends, @obstacles.map(span => span.end))
@@ -92,7 +122,10 @@ fn Outlook.new(schedule: Schedule, line: Size, job: Job) -> Outlook {
 
   obstacles = find_obstacles(schedule, line, job)
   var turning_points = List<Int>()
-  for span in closed + obstacles {
+  spans = closed + obstacles
+  for at, span in spans {
+    invariant every done in spans[..at] { turns_at(turning_points, done, job.minutes) }
+
     turning_points.extend([span.start, span.end, span.start - job.minutes, span.end - job.minutes])
   }
 
@@ -183,21 +216,19 @@ fn find_obstacles(schedule: Schedule, line: Size, job: Job) -> List<Span> {
 // those points, or where the job has slid just far enough to end a year's overrun.
 fn Outlook.best_between(self, earliest: Time, latest: Time) -> Rank {
   require earliest <= latest and latest + @minutes <= calendar.end_of_time
-  claim earliest <= result.start <= latest
+  claim earliest <= result.start <= latest and @is_right(result)
+  claim every start in earliest..=latest { @beats(result, start) }
 
-  first = @turning_points.partition_point(start => start <= earliest)
-  var starts: List<Int> = [earliest, latest]
-  for start in @turning_points[first..] {
-    if start >= latest { break }
-    starts.push(start)
-  }
-
-  for year in year_of(earliest) + 1..=year_of(latest + @minutes - 1) {
-    starts.extend([year_span(year).start - @minutes, year_span(year).start])
-  }
-
+  corners = @corners(earliest, latest)
   var best = @rank(earliest)
-  for start in starts {
+  for at, start in corners {
+    invariant earliest <= best.start <= latest and @is_right(best)
+    invariant every done in corners[..at] {
+      if earliest <= done <= latest and @first_affordable(done) <= latest {
+        @beats(best, @first_affordable(done))
+      }
+    }
+
     if not earliest <= start <= latest { continue }
     rank = @rank(start)
     if rank < best { best = rank }
@@ -206,12 +237,71 @@ fn Outlook.best_between(self, earliest: Time, latest: Time) -> Rank {
     span = @span_from(start)
     later = start + @overrun(span, year_of(span.start))
     sooner = start - @overrun(span, year_of(span.end - 1))
-    for slid in [later, sooner] {
+    prove later == @first_affordable(start)
+    spec before = best
+    for i, slid in [later, sooner] {
+      invariant earliest <= best.start <= latest and @is_right(best)
+      invariant every other: Int {
+        if @beats(before, other) { @beats(best, other) }
+      }
+
+      invariant if i > 0 and later <= latest { @beats(best, later) }
+
       if earliest <= slid <= latest { best = min(best, @rank(slid)) }
     }
   }
 
+  prove every start in earliest..=latest { @beats(best, start) } by {
+    corners_suffice(self, corners, earliest, latest, best, start)
+  }
+
   best
+}
+
+// The ends of a range of starts, and the starts in it that are turning points or put an end of the
+// job at New Year. Those for New Year may also be outside the range.
+fn Outlook.corners(self, earliest: Time, latest: Time) -> List<Int> {
+  require earliest <= latest and latest + @minutes <= calendar.end_of_time
+  claim @has_corners(result, earliest, latest)
+
+  first = @turning_points.partition_point(start => start <= earliest)
+  var starts: List<Int> = [earliest, latest]
+  for start in @turning_points[first..] {
+    if start >= latest { break }
+    starts.push(start)
+  }
+
+  prove every start in @turning_points {
+    if earliest < start < latest { starts.has(start) }
+  }
+
+  spec before = starts
+  (first_year, last_year) = (year_of(earliest), year_of(latest + @minutes - 1))
+  for year in first_year + 1..last_year + 1 {
+    invariant every start in before { starts.has(start) }
+    invariant every done in first_year + 1..year {
+      starts.has(year_span(done).start - @minutes) and starts.has(year_span(done).start)
+    }
+
+    starts.extend([year_span(year).start - @minutes, year_span(year).start])
+  }
+
+  prove every year: Year { @has_corners_of(starts, earliest, latest, year_span(year)) } by {
+    prove year == 9999 or year_span(year).end == year_span(year + 1).start
+    prove year <= first_year
+      or year > last_year
+      or (starts.has(year_span(year).start - @minutes) and starts.has(year_span(year).start))
+    prove year < first_year
+      or year >= last_year
+      or (starts.has(year_span(year + 1).start - @minutes)
+        and starts.has(year_span(year + 1).start))
+    prove year > first_year or year_span(year).start <= earliest
+    prove year >= first_year or year_span(year).end <= earliest
+    prove year <= last_year or year_span(year).start >= latest + @minutes
+    prove year < last_year or year_span(year).end >= latest + @minutes
+  }
+
+  starts
 }
 
 fn Outlook.span_from(self, start: Time) -> Span { Span { start, end: start + @minutes } }
