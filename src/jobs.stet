@@ -23,6 +23,10 @@ pub fn Job.minutes_available(self, window: Span) -> Minutes {
     }
   }
 
+  // That many minutes are really there.
+  spec start = max(window.start, @not_before)
+  claim result == 0 or start + result <= min(window.end, @deadline)
+
   max(min(window.end, @deadline) - max(window.start, @not_before), 0)
 }
 

@@ -20,34 +20,64 @@ pub type Plan {
   pub readonly answers: List<Answer>,  // These are in the order in which they were decided.
   job_ids: Set<Text>,
 }
-  // The schedule has every job that was granted, at the time that it was told, and no other job.
-  claim every booking: Booking {
-    @schedule.has(booking) == any answer in @answers { grants(answer, booking) }
-  }
+  claim holds_just(@schedule, @answers)
   // A job is never blocked without a conflict to show for it.
   claim every answer in @answers {
     if answer.outcome is :blocked(_, conflicts) { not conflicts.is_empty() }
   }
+  // Each answer is right for a schedule of just the jobs that were granted before it.
+  claim every i, answer in @answers { was_right(answer, @schedule.network, @answers[..i]) }
+
+// The schedule has every job that was granted, at the time that it was told, and no other job.
+spec fn holds_just(schedule: Schedule, answers: [Answer]) -> Bool {
+  every booking: Booking {
+    schedule.has(booking) == any answer in answers { grants(answer, booking) }
+  }
+}
 
 spec fn grants(answer: Answer, booking: Booking) -> Bool {
   answer.job == booking.job.value and answer.outcome == :granted(booking.span)
 }
 
+spec fn was_right(answer: Answer, network: Network, earlier: [Answer]) -> Bool {
+  opaque
+  any schedule: Schedule {
+    schedule.network == network and holds_just(schedule, earlier) and is_right(answer, schedule)
+  }
+}
+
+spec fn is_right(answer: Answer, schedule: Schedule) -> Bool {
+  any line in 0..schedule.lines.size {
+    is_on(answer.job, schedule.lines[line].line)
+      and is_explained(schedule, line, answer.job, answer.outcome)
+  }
+}
+
 spec fn is_explained(schedule: Schedule, line: Size, job: Job, outcome: Outcome) -> Bool {
   require line < schedule.lines.size
 
-  own = schedule.lines[line].line
+  own = schedule.lines[line]
+  fits_nowhere = every span: Span { not schedule.fits(line, job, span) }
   match outcome {
-    :granted(span) => span.minutes() == job.minutes
-    :no_window(longest) => longest < job.minutes
-      and every window in own.windows { job.minutes_available(window) <= longest }
+    :granted(span) => schedule.fits(line, job, span) and every other: Span {
+      if schedule.fits(line, job, other) { search.is_no_worse(own, span, other) }
+    }
+    :no_window(longest) =>
+      fits_nowhere and longest < job.minutes and is_longest(longest, own.line.windows, job)
     :blocked(span, conflicts) => {
       if span.minutes() != job.minutes { return false }
       booking = Booking { job: Frozen.of(job), span }
-      is_as_requested(booking, own)
+      fits_nowhere
+        and is_as_requested(booking, own.line)
         and every conflict in conflicts { schedule.is_real(conflict, line, booking) }
     }
   }
+}
+
+// Some window has just this many minutes between the job's dates, and none has more.
+spec fn is_longest(longest: Minutes, windows: [Span], job: Job) -> Bool {
+  (longest == 0 or any window in windows { job.minutes_available(window) == longest })
+    and every window in windows { job.minutes_available(window) <= longest }
 }
 
 // A job that doesn't make sense on this network, as opposed to one that doesn't fit.
@@ -73,7 +103,8 @@ pub InvalidJob is Shown {
 }
 
 pub fn plan(network: Network, requested: [Job]) -> Plan {
-  // Every job gets one answer, and those with earlier deadlines get theirs first.
+  // Every job gets one answer, and those with earlier deadlines get theirs first. So by the claims
+  // on Plan, a job is only refused if it fits nowhere beside those that are more urgent.
   claim if succeeds {
     result.schedule.network == network
       and is_permutation(result.answers.map(answer => answer.job), requested)
@@ -109,16 +140,12 @@ pub fn Plan.request(edit self, job: Job) -> Outcome {
   claim if succeeds { @answers == old @answers + [Answer { job, outcome: result }] }
   claim if fails { identical(self, old self) }
 
-  // The reason for a refusal is true of the job's line, as the schedule stood.
-  claim if succeeds {
-    any line in 0..(old @schedule).lines.size {
-      (old @schedule).lines[line].line.name == job.line
-        and is_explained(old @schedule, line, job, result)
-    }
-  }
+  claim if succeeds { is_right(Answer { job, outcome: result }, old @schedule) }
 
   line = @find_line(job) catch problem { fail InvalidJob { id: job.id, problem } }
   outcome = decide(edit @schedule, line, job)
+  prove is_right(Answer { job, outcome }, old @schedule)
+  prove was_right(Answer { job, outcome }, @schedule.network, @answers)
   @job_ids.add(job.id)
   @answers.push(Answer { job, outcome })
   outcome
