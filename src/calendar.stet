@@ -109,15 +109,41 @@ pub spec fn covers(spans: [Span], minute: Int) -> Bool {
   any span in spans { span.has(minute) }
 }
 
+// The spans are in order, with at least a minute between each and the next.
+pub spec fn are_apart(spans: [Span]) -> Bool {
+  every j in 0..spans.size {
+    every i in 0..j { spans[i].end < spans[j].start }
+  }
+}
+
+// The planner looks for one window that holds a whole job. This shows that it loses nothing by
+// that.
+pub proof fn one_span_is_enough(spans: [Span], wanted: Span) {
+  require are_apart(spans)
+  claim (any span in spans { span.contains(wanted) })
+    == every minute: Time { not wanted.has(minute) or covers(spans, minute) }
+
+  if spans.first_where(span => span.has(wanted.start)) is some(span) {
+    prove not covers(spans, span.end)
+  } else {
+    prove not covers(spans, wanted.start)
+  }
+}
+
 // Puts spans in order, and joins those that touch.
 pub fn join_spans(spans: [Span]) -> List<Span> {
   // No minute is added or lost.
   claim every minute: Time { covers(result, minute) == covers(spans, minute) }
+  claim are_apart(result)
 
   in_order = spans.sorted_by(span => span.start)
   var joined = List<Span>()
   for at, span in in_order {
     invariant every minute: Time { covers(joined, minute) == covers(in_order[..at], minute) }
+    invariant are_apart(joined)
+    invariant every done in joined {
+      every later in in_order[at..] { done.start <= later.start }
+    }
 
     if joined.last() is some(last) and last.touches(span) {
       joined[joined.size - 1] = last.joined(span)

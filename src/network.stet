@@ -34,6 +34,7 @@ pub NetworkError is Shown {
 // Each line's windows are in order here, and those that touched have been joined.
 pub type Network { pub readonly lines: List<Line>, pub readonly activities: List<Text> }
   claim every line in @lines { line.diversion != line.name }
+  claim every line in @lines { calendar.are_apart(line.windows) }
   claim are_distinct(@lines)
 
 // No two lines have the same name, or a section in common.

@@ -2,7 +2,7 @@
 // mistake here can't break a safety rule. The proof that no better time is missed is in proofs/.
 part proofs/outlook, proofs/sliding
 
-import ./calendar { Minutes, Span, Time, Year, year_of, year_span }
+import ./calendar { Minutes, Span, Time, Year, are_apart, year_of, year_span }
 import ./closures { Booking, Closure, clash }
 import ./jobs { Job, JobMinutes, are_rivals }
 import ./line_schedule { LineSchedule, closed_during, open_during }

@@ -1,12 +1,6 @@
 // Says what an Outlook's numbers mean, and shows that they agree with the schedule's own rules.
 part of search
 
-spec fn are_apart(spans: [Span]) -> Bool {
-  every j in 0..spans.size {
-    every i in 0..j { spans[i].end < spans[j].start }
-  }
-}
-
 // The nearest time to this one that's in the span, or at its end.
 spec fn within(span: Span, time: Int) -> Int { min(max(time, span.start), span.end) }
 
