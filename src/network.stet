@@ -47,8 +47,15 @@ spec fn are_distinct(lines: [Line]) -> Bool {
   }
 }
 
+spec fn has_valid_diversion(line: Line, lines: [Line]) -> Bool {
+  diversion = line.diversion else return true
+  diversion != line.name and any other in lines { other.name == diversion }
+}
+
 // Jobs may only name these activities, so that a misspelled one can't hide an incompatibility.
 pub fn Network.new(lines: [Line], activities: [Text]) -> Network {
+  claim if succeeds { result.activities == activities }
+
   // The lines are the ones that were given, and may close in just the same minutes.
   claim if succeeds {
     result.lines.size == lines.size and every i, line in lines {
@@ -57,6 +64,9 @@ pub fn Network.new(lines: [Line], activities: [Text]) -> Network {
       }
     }
   }
+
+  claim succeeds
+    == (are_distinct(lines) and every line in lines { has_valid_diversion(line, lines) })
 
   check_distinct(lines)
   check_diversions(lines)
@@ -68,12 +78,20 @@ pub fn Network.new(lines: [Line], activities: [Text]) -> Network {
 
 // A section on two lines is refused, since closing either line would then block the other too.
 fn check_distinct(lines: [Line]) {
-  claim if succeeds { are_distinct(lines) }
+  claim succeeds == are_distinct(lines)
 
   var names = Set<Text>(), sections = Set<Text>()
   for at, line in lines {
     invariant every earlier in lines[..at] {
       names.has(earlier.name) and every section in earlier.sections { sections.has(section) }
+    }
+
+    invariant every name in names {
+      any earlier in lines[..at] { earlier.name == name }
+    }
+
+    invariant every section in sections {
+      any earlier in lines[..at] { earlier.sections.has(section) }
     }
 
     if names.has(line.name) { fail NetworkError.repeated_line(line.name) }
@@ -87,9 +105,7 @@ fn check_distinct(lines: [Line]) {
 }
 
 fn check_diversions(lines: [Line]) {
-  claim if succeeds {
-    every line in lines { line.diversion != line.name }
-  }
+  claim succeeds == every line in lines { has_valid_diversion(line, lines) }
 
   for line in lines {
     diversion = line.diversion else continue

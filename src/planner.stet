@@ -21,12 +21,19 @@ pub type Plan {
   job_ids: Set<Text>,
 }
   claim holds_just(@schedule, @answers)
+  // No job is answered twice.
+  claim @answers.all_distinct(answer => answer.job.id)
+  claim every id: Text { @job_ids.has(id) == is_answered(id, @answers) }
   // A job is never blocked without a conflict to show for it.
   claim every answer in @answers {
     if answer.outcome is :blocked(_, conflicts) { not conflicts.is_empty() }
   }
   // Each answer is right for a schedule of just the jobs that were granted before it.
   claim every i, answer in @answers { was_right(answer, @schedule.network, @answers[..i]) }
+
+spec fn is_answered(id: Text, answers: [Answer]) -> Bool {
+  any answer in answers { answer.job.id == id }
+}
 
 // The schedule has every job that was granted, at the time that it was told, and no other job.
 spec fn holds_just(schedule: Schedule, answers: [Answer]) -> Bool {
@@ -80,6 +87,14 @@ spec fn is_longest(longest: Minutes, windows: [Span], job: Job) -> Bool {
     and every window in windows { job.minutes_available(window) <= longest }
 }
 
+// The job has a section, and only names what the network has.
+spec fn makes_sense(job: Job, network: Network) -> Bool {
+  (any line in network.lines { is_on(job, line) })
+    and not job.sections.is_empty()
+    and network.activities.has(job.activity)
+    and every activity in job.incompatible { network.activities.has(activity) }
+}
+
 // A job that doesn't make sense on this network, as opposed to one that doesn't fit.
 pub data InvalidJob { id: Text, problem: JobProblem }
 
@@ -103,6 +118,11 @@ pub InvalidJob is Shown {
 }
 
 pub fn plan(network: Network, requested: [Job]) -> Plan {
+  // Valid input always gets a plan, and other input never does.
+  claim succeeds
+    == (requested.all_distinct(job => job.id)
+      and every job in requested { makes_sense(job, network) })
+
   // Every job gets one answer, and those with earlier deadlines get theirs first. So by the claims
   // on Plan, a job is only refused if it fits nowhere beside those that are more urgent.
   claim if succeeds {
@@ -116,9 +136,11 @@ pub fn plan(network: Network, requested: [Job]) -> Plan {
   }
 
   queue = jobs.by_urgency(requested)
+  prove queue.all_distinct(job => job.id) == requested.all_distinct(job => job.id)
   var planned = Plan(network)
   for at, job in queue {
     invariant planned.answers.map(answer => answer.job) == queue[..at]
+    invariant every done in queue[..at] { makes_sense(done, network) }
 
     _ = planned.request(job)
   }
@@ -135,6 +157,7 @@ pub fn Plan.new(network: Network) -> Plan {
 // Grants the job if it fits around those that have been granted, however urgent it is.
 pub fn Plan.request(edit self, job: Job) -> Outcome {
   claim @schedule.network == old @schedule.network
+  claim succeeds == (makes_sense(job, @schedule.network) and not is_answered(job.id, old @answers))
 
   // No earlier answer changes.
   claim if succeeds { @answers == old @answers + [Answer { job, outcome: result }] }
@@ -153,6 +176,7 @@ pub fn Plan.request(edit self, job: Job) -> Outcome {
 
 // Checks the job, and returns the index of its line.
 fn Plan.find_line(self, job: Job) -> Size {
+  claim succeeds == (makes_sense(job, @schedule.network) and not is_answered(job.id, @answers))
   claim if succeeds {
     result < @schedule.lines.size and is_on(job, @schedule.lines[result].line)
   }
