@@ -24,6 +24,8 @@ pub type Closure { pub readonly span: Span, pub readonly bookings: List<Booking>
   claim every j in 0..@bookings.size {
     every i in 0..j { not clash(@bookings[i], @bookings[j]) }
   }
+  // No booking is here twice, where it would be charged twice.
+  claim @bookings.all_distinct(booking => booking)
 
 pub fn Closure.new(take booking: Booking) -> Closure {
   claim result.span == (old booking).span and result.bookings == [old booking]
@@ -35,7 +37,7 @@ pub fn Closure.new(take booking: Booking) -> Closure {
 pub fn Closure.joined(take self, other: Closure) -> Closure {
   require @span.touches(other.span)
   proved require every a in @bookings {
-    every b in other.bookings { not clash(a, b) }
+    every b in other.bookings { a != b and not clash(a, b) }
   }
 
   claim result.span == (old @span).joined(other.span)

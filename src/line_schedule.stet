@@ -108,7 +108,7 @@ pub spec fn LineSchedule.can_afford(self, span: Span, year: Year) -> Bool {
 
 // Closes the line for this booking, in one closure with all those that it touches.
 pub fn LineSchedule.add(edit self, booking: Booking) {
-  proved require is_as_requested(booking, @line)
+  proved require is_as_requested(booking, @line) and not @has(booking)
   proved require every other: Booking {
     if @has(other) { not clash(other, booking) }
   }

@@ -203,6 +203,10 @@ fn Plan.find_line(self, job: Job) -> Size {
 fn decide(edit schedule: Schedule, line: Size, job: Job) -> Outcome {
   require line < schedule.lines.size
   proved require is_on(job, schedule.lines[line].line)
+  proved require every booking: Booking {
+    if schedule.has(booking) { booking.job.id != job.id }
+  }
+
   claim schedule.network == old schedule.network
   claim every booking: Booking {
     schedule.has(booking)

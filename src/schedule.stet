@@ -94,7 +94,7 @@ pub spec fn Schedule.is_real(self, conflict: Conflict, line: Size, booking: Book
 // Adds the booking to the line with this index, or else returns all that stands in its way.
 pub fn Schedule.book(edit self, line: Size, booking: Booking) -> List<Conflict> {
   require line < @lines.size
-  proved require is_as_requested(booking, @lines[line].line)
+  proved require is_as_requested(booking, @lines[line].line) and not @has(booking)
   claim @network == old @network
 
   // It's booked exactly when that breaks no rule, and no other booking is ever moved or lost.
