@@ -76,6 +76,7 @@ spec fn is_explained(schedule: Schedule, line: Size, job: Job, outcome: Outcome)
       booking = Booking { job: Frozen.of(job), span }
       fits_nowhere
         and is_as_requested(booking, own.line)
+        and schedule.names_all(conflicts, line, booking)
         and every conflict in conflicts { schedule.is_real(conflict, line, booking) }
     }
   }

@@ -91,6 +91,25 @@ pub spec fn Schedule.is_real(self, conflict: Conflict, line: Size, booking: Book
   }
 }
 
+// The list leaves out nothing that's in the booking's way.
+pub spec fn Schedule.names_all(self, conflicts: [Conflict], line: Size, booking: Booking) -> Bool {
+  require line < @lines.size
+
+  every conflict: Conflict {
+    if @is_real(conflict, line, booking) { names(conflicts, conflict) }
+  }
+}
+
+// A rival is only named once, however many sections it's in the way on.
+spec fn names(conflicts: [Conflict], conflict: Conflict) -> Bool {
+  match conflict {
+    :incompatible(rival, _) => any named in conflicts {
+      named is :incompatible(other, _) and other == rival
+    }
+    :diversion(_) | :allowance(_) => conflicts.has(conflict)
+  }
+}
+
 // Adds the booking to the line with this index, or else returns all that stands in its way.
 pub fn Schedule.book(edit self, line: Size, booking: Booking) -> List<Conflict> {
   require line < @lines.size
@@ -103,9 +122,10 @@ pub fn Schedule.book(edit self, line: Size, booking: Booking) -> List<Conflict> 
     @has(other) == ((old self).has(other) or (result.is_empty() and other == booking))
   }
 
-  // A refusal changes nothing, and each conflict that it names is real.
+  // A refusal changes nothing, and names just the conflicts that are real.
   claim result.is_empty() or self == old self
   claim every conflict in result { (old self).is_real(conflict, line, booking) }
+  claim (old self).names_all(result, line, booking)
 
   conflicts = @diversion_conflicts(line, booking)
     + @section_conflicts(line, booking)
@@ -128,12 +148,26 @@ pub fn Schedule.book(edit self, line: Size, booking: Booking) -> List<Conflict> 
 fn Schedule.diversion_conflicts(self, line: Size, booking: Booking) -> List<Conflict> {
   require line < @lines.size
   claim every conflict in result { @is_real(conflict, line, booking) }
+  claim every conflict: Conflict {
+    if conflict is :diversion(_) and @is_real(conflict, line, booking) { names(result, conflict) }
+  }
+
   claim result.is_empty() == every paired in @lines {
     if paired.line.is_paired_with(@lines[line].line) { paired.is_open(booking.span) }
   }
 
   var conflicts = List<Conflict>()
-  for paired in @lines {
+  for at, paired in @lines {
+    invariant every done in @lines[..at] {
+      every other: Booking {
+        if done.line.is_paired_with(@lines[line].line)
+            and done.has(other)
+            and other.span.overlaps(booking.span) {
+          conflicts.has(:diversion(other))
+        }
+      }
+    }
+
     if not paired.line.is_paired_with(@lines[line].line) { continue }
     for other in paired.at_work(booking.span) { conflicts.push(:diversion(other)) }
   }
@@ -144,6 +178,12 @@ fn Schedule.diversion_conflicts(self, line: Size, booking: Booking) -> List<Conf
 fn Schedule.section_conflicts(self, line: Size, booking: Booking) -> List<Conflict> {
   require line < @lines.size
   claim every conflict in result { @is_real(conflict, line, booking) }
+  claim every conflict: Conflict {
+    if conflict is :incompatible(_, _) and @is_real(conflict, line, booking) {
+      names(result, conflict)
+    }
+  }
+
   claim result.is_empty() == every other: Booking {
     if @lines[line].has(other) { not clash(other, booking) }
   }
@@ -152,6 +192,9 @@ fn Schedule.section_conflicts(self, line: Size, booking: Booking) -> List<Confli
   at_work = @lines[line].at_work(booking.span)
   for at, other in at_work {
     invariant conflicts.is_empty() == every earlier in at_work[..at] { not clash(earlier, booking) }
+    invariant every earlier in at_work[..at] {
+      if clash(earlier, booking) { names(conflicts, :incompatible(earlier, "")) }
+    }
 
     section = other.job.value.contested_section(booking.job.value) else continue
     conflicts.push(:incompatible(other, section))
@@ -163,6 +206,10 @@ fn Schedule.section_conflicts(self, line: Size, booking: Booking) -> List<Confli
 fn Schedule.allowance_conflicts(self, line: Size, booking: Booking) -> List<Conflict> {
   require line < @lines.size
   claim every conflict in result { @is_real(conflict, line, booking) }
+  claim every conflict: Conflict {
+    if conflict is :allowance(_) and @is_real(conflict, line, booking) { names(result, conflict) }
+  }
+
   claim result.is_empty() == every year: Year { @lines[line].can_afford(booking.span, year) }
 
   own = @lines[line]
@@ -171,6 +218,11 @@ fn Schedule.allowance_conflicts(self, line: Size, booking: Booking) -> List<Conf
   for at, year in years {
     invariant conflicts.is_empty()
       == every done in years[..at] { own.can_afford(booking.span, done) }
+    invariant every overrun: Overrun {
+      if years[..at].has(overrun.year) and @is_real(:allowance(overrun), line, booking) {
+        conflicts.has(:allowance(overrun))
+      }
+    }
 
     needed = own.minutes_needed(booking.span, year)
     left = own.line.allowance - own.minutes_closed(year)
