@@ -50,12 +50,18 @@ pub spec fn are_rivals(a: Job, b: Job) -> Bool {
     and any section in a.sections { b.sections.has(section) }
 }
 
+pub spec fn may_go_before(a: Job, b: Job) -> Bool {
+  if a.deadline != b.deadline { return a.deadline < b.deadline }
+  if a.minutes != b.minutes { return a.minutes > b.minutes }
+  a.id <= b.id
+}
+
 // Puts the most urgent job first: the earliest deadline, and then the longest job, which is the
 // hardest to fit. The id settles ties, so the order in which teams applied makes no difference.
 pub fn by_urgency(jobs: [Job]) -> List<Job> {
   claim is_permutation(result, jobs)
   claim every j in 0..result.size {
-    every i in 0..j { result[i].deadline <= result[j].deadline }
+    every i in 0..j { may_go_before(result[i], result[j]) }
   }
 
   jobs.sorted_by(job => (job.deadline, -job.minutes, job.id[..]))

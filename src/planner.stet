@@ -124,14 +124,14 @@ pub fn plan(network: Network, requested: [Job]) -> Plan {
     == (requested.all_distinct(job => job.id)
       and every job in requested { makes_sense(job, network) })
 
-  // Every job gets one answer, and those with earlier deadlines get theirs first. So by the claims
-  // on Plan, a job is only refused if it fits nowhere beside those that are more urgent.
+  // Every job gets one answer, in order of urgency. So by the claims on Plan, a job is only refused
+  // if it fits nowhere beside those that are more urgent.
   claim if succeeds {
     result.schedule.network == network
       and is_permutation(result.answers.map(answer => answer.job), requested)
       and every j in 0..result.answers.size {
         every i in 0..j {
-          result.answers[i].job.deadline <= result.answers[j].job.deadline
+          jobs.may_go_before(result.answers[i].job, result.answers[j].job)
         }
       }
   }
