@@ -8,6 +8,7 @@ import time
 from datetime import datetime, timedelta
 
 from printed_plan import check, stamp
+from printed_text import check_text
 
 ACTIVITIES = ["inspection", "tamping", "welding", "signal test", "vegetation"]
 FIRST_NIGHT = datetime(2027, 7, 1, 23)
@@ -51,7 +52,9 @@ def run(name, given, at_least):
     source, began = json.dumps(given).encode(), time.monotonic()
     output = subprocess.check_output([os.environ["PROGRAM"], "--json"], input=source)
     seconds = time.monotonic() - began
-    granted = check(given, json.loads(output))
+    plan = json.loads(output)
+    granted = check(given, plan)
+    check_text(given, plan, subprocess.check_output([os.environ["PROGRAM"]], input=source).decode())
     print(f"{name}: granted {granted} of {len(given['jobs'])} jobs in {seconds:.1f} s")
     assert granted >= at_least
 
