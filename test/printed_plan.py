@@ -47,6 +47,20 @@ def are_rivals(a, b):
     return is_ruled_out and not set(a["sections"]).isdisjoint(b["sections"])
 
 
+def check_charges(closure):
+    """Each job pays its share rounded down, and the leftover minutes go to those that lost most."""
+    entries = closure["jobs"]
+    assert entries == sorted(entries, key=lambda entry: (entry["time"]["start"], entry["id"]))
+    lengths = [length(entry["time"]) for entry in entries]
+    worked = sum(lengths)
+    shares = [closure["minutes"] * minutes // worked for minutes in lengths]
+    losses = [closure["minutes"] * minutes % worked for minutes in lengths]
+    by_loss = sorted(range(len(entries)), key=lambda i: -losses[i])
+    for i in by_loss[: closure["minutes"] - sum(shares)]:
+        shares[i] += 1
+    assert [entry["minutes_charged"] for entry in entries] == shares
+
+
 def check_closure(closure, line, jobs):
     span = closure["time"]
     start, end = parse(span)
@@ -54,6 +68,7 @@ def check_closure(closure, line, jobs):
     assert joined(entry["time"] for entry in closure["jobs"]) == [span]
     assert closure["minutes"] == length(span)
     assert sum(entry["minutes_charged"] for entry in closure["jobs"]) == (end - start) // MINUTE
+    check_charges(closure)
     at_work = []
     for entry in closure["jobs"]:
         job, slot = jobs[entry["id"]], entry["time"]
@@ -134,6 +149,8 @@ def check(given, plan):
         for year, minutes in minutes_by_year([closure["time"]]).items():
             by_year[closure["line"], year] += minutes
 
+    starts = [closure["time"]["start"] for closure in plan["closures"]]
+    assert starts == sorted(starts)
     for name, line in lines.items():
         assert joined(closed[name]) == closed[name]
         assert not any(overlap(a, b) for a in closed[name] for b in closed[line["diversion"]])
