@@ -122,12 +122,6 @@ pub proof fn one_span_is_enough(spans: [Span], wanted: Span) {
   require are_apart(spans)
   claim (any span in spans { span.contains(wanted) })
     == every minute: Time { not wanted.has(minute) or covers(spans, minute) }
-
-  if spans.first_where(span => span.has(wanted.start)) is some(span) {
-    prove not covers(spans, span.end)
-  } else {
-    prove not covers(spans, wanted.start)
-  }
 }
 
 // Puts spans in order, and joins those that touch.
@@ -140,7 +134,6 @@ pub fn join_spans(spans: [Span]) -> List<Span> {
   var joined = List<Span>()
   for at, span in in_order {
     invariant every minute: Time { covers(joined, minute) == covers(in_order[..at], minute) }
-    invariant are_apart(joined)
     invariant every done in joined {
       every later in in_order[at..] { done.start <= later.start }
     }

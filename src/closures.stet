@@ -45,6 +45,14 @@ pub fn Closure.joined(take self, other: Closure) -> Closure {
 
   var bookings = take @bookings
   bookings.extend(other.bookings)
+
+  // The sort may swap any two, so this says that neither clashes with the other.
+  prove every j in 0..bookings.size {
+    every i in 0..j {
+      not clash(bookings[i], bookings[j]) and not clash(bookings[j], bookings[i])
+    }
+  }
+
   bookings.sort_by(booking => (booking.span.start, booking.job.id[..]))
   Closure { span: @span.joined(other.span), bookings }
 }

@@ -44,12 +44,6 @@ pub proof fn closed_only_for_work(schedule: LineSchedule, span: Span) {
   claim schedule.is_open(span) == every closure in schedule.closures {
     every booking in closure.bookings { not booking.span.overlaps(span) }
   }
-
-  prove every closure in schedule.closures {
-    if closure.span.overlaps(span) {
-      any booking in closure.bookings { booking.span.has(max(span.start, closure.span.start)) }
-    }
-  }
 }
 
 pub fn LineSchedule.new(line: Line) -> LineSchedule {

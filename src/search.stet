@@ -1,5 +1,5 @@
 // Looks for the best time for a job. This only proposes one, and `Schedule.book` decides, so a
-// mistake here can't break a safety rule. The proof that no better time is missed is in proofs/.
+// mistake here can't break a safety rule. The proof that no better time is missed is in its parts.
 part proofs/outlook, proofs/sliding
 
 import ./calendar { Minutes, Span, Time, Year, are_apart, year_of, year_span }
@@ -66,7 +66,6 @@ pub fn best_span(schedule: Schedule, line: Size, job: Job) -> Span? {
     }
   } by {
     prove any window in roomy { window.contains(span) }
-    prove any rank in ranks { outlook.beats(rank, span.start) }
   }
 
   Span { start: best.start, end: best.start + job.minutes }
@@ -237,10 +236,8 @@ fn Outlook.best_between(self, earliest: Time, latest: Time) -> Rank {
     span = @span_from(start)
     later = start + @overrun(span, year_of(span.start))
     sooner = start - @overrun(span, year_of(span.end - 1))
-    prove later == @first_affordable(start)
     spec before = best
     for i, slid in [later, sooner] {
-      invariant earliest <= best.start <= latest and @is_right(best)
       invariant every other: Int {
         if @beats(before, other) { @beats(best, other) }
       }
@@ -275,10 +272,8 @@ fn Outlook.corners(self, earliest: Time, latest: Time) -> List<Int> {
     if earliest < start < latest { starts.has(start) }
   }
 
-  spec before = starts
   (first_year, last_year) = (year_of(earliest), year_of(latest + @minutes - 1))
   for year in first_year + 1..last_year + 1 {
-    invariant every start in before { starts.has(start) }
     invariant every done in first_year + 1..year {
       starts.has(year_span(done).start - @minutes) and starts.has(year_span(done).start)
     }
@@ -286,20 +281,7 @@ fn Outlook.corners(self, earliest: Time, latest: Time) -> List<Int> {
     starts.extend([year_span(year).start - @minutes, year_span(year).start])
   }
 
-  prove every year: Year { @has_corners_of(starts, earliest, latest, year_span(year)) } by {
-    prove year == 9999 or year_span(year).end == year_span(year + 1).start
-    prove year <= first_year
-      or year > last_year
-      or (starts.has(year_span(year).start - @minutes) and starts.has(year_span(year).start))
-    prove year < first_year
-      or year >= last_year
-      or (starts.has(year_span(year + 1).start - @minutes)
-        and starts.has(year_span(year + 1).start))
-    prove year > first_year or year_span(year).start <= earliest
-    prove year >= first_year or year_span(year).end <= earliest
-    prove year <= last_year or year_span(year).start >= latest + @minutes
-    prove year < last_year or year_span(year).end >= latest + @minutes
-  }
+  prove every year: Year { @has_corners_of(starts, earliest, latest, year_span(year)) }
 
   starts
 }

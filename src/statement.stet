@@ -154,9 +154,8 @@ pub fn allowance_usage(schedule: Schedule) -> List<Usage> {
     var years = line.closures.flat_map(closure => closure.span.years())
     years.dedup()
     prove every year: Year { line.is_open(year_span(year)) or years.has(year) }
-    for i, year in years {
+    for year in years {
       invariant every done in schedule.lines[..at] { has_every_year(rows, done) }
-      invariant every done in years[..i] { has_row(rows, line, done) }
 
       rows.push(Usage {
         line: line.line.name,

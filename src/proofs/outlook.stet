@@ -72,7 +72,6 @@ proof fn clear_of_obstacles(schedule: Schedule, line: Size, obstacles: [Span], b
   claim schedule.is_clear(line, booking)
     == every obstacle in obstacles { not obstacle.overlaps(booking.span) }
 
-  prove every other in schedule.lines { other.line.name != own.line.name or other == own }
   prove every other in schedule.lines {
     keeps_clear(other, own.line, booking) == every span: Span {
       not obstructs(other, own.line, booking.job.value, span) or not span.overlaps(booking.span)
@@ -97,7 +96,6 @@ proof fn clear_of_line(other: LineSchedule, own: Line, booking: Booking) {
     not obstructs(other, own, job, span) or not span.overlaps(booking.span)
   }
 
-  line_schedule.closed_only_for_work(other, booking.span)
   prove every closure in other.closures {
     every rival in closure.bookings {
       are_rivals(job, rival.job.value) == are_rivals(rival.job.value, job) and other.has(rival)

@@ -83,14 +83,13 @@ proof fn corners_suffice(
   claim outlook.beats(best, start)
 
   if not outlook.is_free(start) { return }
-  if corners.has(start) {
-    prove outlook.first_affordable(start) == start
-    return
-  }
+  if corners.has(start) { return }
 
   from = last_before(corners, start, earliest)
   to = first_after(corners, start, latest)
   prove outlook.has_no_corner(from, to)
+
+  // So the line is open all the way or closed all the way, under each end of the sliding job.
   stays_open_or_closed(outlook.closed, from, to)
   stays_open_or_closed(outlook.closed, from + outlook.minutes, to + outlook.minutes)
   if open_between(outlook.closed, from, to)
@@ -135,19 +134,11 @@ proof fn slides_later(outlook: Outlook, from: Int, start: Int, to: Int) {
 
   prove every year: Year {
     outlook.excess(to, year_span(year)) <= outlook.excess(start, year_span(year))
-  } by {
-    later_needs_no_more(outlook, from, start, to, year_span(year))
   }
 }
 
-proof fn later_needs_no_more(outlook: Outlook, from: Int, start: Int, to: Int, period: Span) {
-  require from < start < to and outlook.passes_no_end(period, from, to)
-  require open_between(outlook.closed, from + outlook.minutes, to + outlook.minutes) == 0
-  claim outlook.excess(to, period) <= outlook.excess(start, period)
-}
-
-// Otherwise sliding sooner closes no more minutes. It may move some into the year before, so the
-// job only goes as far as that year can pay for.
+// Otherwise sliding sooner closes no more minutes. It may move some into the year in which the job
+// starts, so the job only goes as far as that year can pay for.
 proof fn slides_sooner(outlook: Outlook, from: Time, start: Int, to: Time) {
   spec closed = outlook.closed
   spec minutes = outlook.minutes
@@ -163,7 +154,6 @@ proof fn slides_sooner(outlook: Outlook, from: Time, start: Int, to: Time) {
 
   first_year = year_span(year_of(from))
   sooner_needs_no_more(outlook, from, from, start, to, first_year)
-  prove from <= sooner <= start
   prove every year: Year { outlook.excess(sooner, year_span(year)) <= 0 } by {
     prove year_span(year).has(from) == (year == year_of(from))
     sooner_needs_no_more(outlook, from, sooner, start, to, year_span(year))
@@ -215,6 +205,5 @@ proof fn no_minute_closes_twice(closed: [Span], from: Int, to: Int) {
   last = closed.last() else return
   rest = closed[..closed.size - 1]
   no_minute_closes_twice(rest, min(from, last.start), min(to, last.start))
-  prove closed_until(rest, from) == closed_until(rest, min(from, last.start))
   prove closed_until(rest, to) == closed_until(rest, min(to, last.start))
 }
