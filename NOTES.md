@@ -35,6 +35,7 @@ SPEC.md is a short brief, so these are my readings of it.
   starts first, and then to the first id. A job that joins a closure changes the others' charges.
 - A refused job's best time is the one with the fewest jobs in its way, then the smallest overrun of
   the allowance, then the fewest extra minutes, then the earliest start.
+- If a rival is in the way on several sections, a refusal names the first in the rival's list.
 - A refusal describes the schedule at that job's turn, so the allowance that it calls left may have
   gone to less urgent jobs since.
 - Nothing reads today's date, so windows in the past are used like any others.

@@ -65,24 +65,45 @@ test "a late request shares the night" {
 
 ## What's proved
 
-These hold for every plan that the library returns:
+These hold for every plan that the library returns, from `plan` or after `Plan.request`:
 
 - A line and its diversion are never closed together.
 - Incompatible jobs never share a section at the same time.
-- Each closure's charges add up exactly to its length, and the teams' totals to all the minutes
-  closed. A charge is within a minute of the job's exact share, and never above the job's length.
 - No line is closed for longer than its allowance in any year.
-- A granted job has all its minutes, between its dates, inside a window and inside a closure. A line
-  is only closed while a granted job is at work on it.
-- `plan` gives every job one answer, in order of deadline. A later request changes no earlier one.
-- The reason for a refusal is true: no window had room, or each conflict named was there.
+- A granted job has all its minutes, between its dates, inside a window and inside a closure, and is
+  booked just once. A line is only closed while a granted job is at work on it.
+- A job is refused only if it fits nowhere beside the jobs that were granted before it. Windows that
+  touch count as one for this.
+- A granted job got the free time that closed its line for the fewest extra minutes, and the
+  earliest such time.
+- The reason for a refusal was true at the job's turn. Either its longest window is just as long as
+  it says, and too short, or the conflicts named are all that were in the way at the time named.
+- `plan` gives every job one answer, in order of urgency. A later request changes no earlier answer.
+- A network or a job is turned away as an error exactly when it breaks one of the library's rules
+  for input, which are in NOTES.md.
+
+These hold for the lists that `statement` returns, which both reports are printed from:
+
+- The closure list has each closure once, with just its own jobs, in the order that they start.
+- Each closure's charges add up exactly to its length. A charge is within a minute of the job's
+  exact share, and never above the job's length.
+- Each team in the closure list has one total, which is the sum of its own jobs' charges. The totals
+  add up to all the minutes closed.
+- Each row in the table of allowances is right, and no year in which a line closes is left out.
+
+The proofs stop at the library's values, so they don't cover reading or printing. They're about
+calls that return, and don't rule out a panic. A few sums and times, and that a closure has a job to
+charge, are checked at run time.
 
 ## What's only tested
 
-- That a job gets the best time, and is blocked only if every time has a conflict. This, the order
-  of jobs with the same deadline and the completeness of each list of conflicts are compared with
-  a planner that tries every minute.
-- That each charge goes to the right team's total, who gets a leftover minute, and that the table
-  of allowances leaves out no year.
-- Where each year begins, that windows which touch are joined, and which inputs are errors.
-- Reading the input and printing the plan. test/large.py checks the rules again on the printed JSON.
+- That the time named in a refusal is the nearest miss. This is compared with a planner that tries
+  every minute, on small railways around one New Year.
+- Who gets a leftover minute, the order of the jobs in a closure and of the teams, and that the
+  table of allowances repeats no row.
+- Where each year begins, which is tried for every year.
+- Which mistake an error names, and which section a refusal names if a rival holds several.
+- Reading the input and printing the plan. test/large.py and test/crowded.py run the built command
+  on large railways and on small, crowded ones. They check the rules again on the printed JSON, work
+  out each charge and each refusal's reason afresh, and compare every line of the text report with
+  the JSON. They need python3.
