@@ -31,14 +31,15 @@ Times are written as `2027-03-06 23:00`, on a clock without summer time. A plan 
 
 ## The library
 
-Start at src/planner.stet. Nothing that it uses reads or writes files. From a module in src/:
+Add it to your project with `stet add DIR rail/closure_hours`, where DIR is this folder. It needs no
+permissions, since it doesn't read or write anything.
 
 ```stet
-import ./calendar { Span, Time }
-import ./jobs { Job }
-import ./network { Line, Network }
-import ./planner
-import ./statement
+import rail/closure_hours
+import rail/closure_hours/calendar { Span, Time }
+import rail/closure_hours/jobs { Job }
+import rail/closure_hours/network { Line, Network }
+import rail/closure_hours/statement
 
 fn at(text: Str) -> Time { calendar.parse_time(text) else panic("not a time") }
 
@@ -55,7 +56,7 @@ test "a late request shares the night" {
     deadline: night.end,
   }
 
-  var plan = planner.plan(Network([coast], ["inspection"]), [bridge])
+  var plan = closure_hours.plan(Network([coast], ["inspection"]), [bridge])
   expect plan.request(Job { ..bridge, id: "S1", team: "Signals", minutes: 120 }) is :granted(_)
   expect statement.team_totals(plan.schedule).map(total => total.minutes) == [160, 80]
 }
