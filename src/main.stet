@@ -2,10 +2,10 @@
 //
 // Reads a network and its jobs from the named file or standard input, and prints their plan.
 import cli
+import closure_hours
 import io
 import ./input
 import ./json_report
-import ./planner
 import ./text_report
 
 // Shares a railway's closure hours among the jobs in a JSON file.
@@ -16,9 +16,9 @@ data Options {
 
 Options is cli.Cli { file as "FILE" }
 
-fn make_plan(file: cli.File?) -> planner.Plan {
+fn make_plan(file: cli.File?) -> closure_hours.Plan {
   given = input.read(io.reader_or_stdin(file?.path()).read_all())
-  planner.plan(given.network, given.jobs)
+  closure_hours.plan(given.network, given.jobs)
 }
 
 fn main() -> u8 {

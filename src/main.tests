@@ -76,7 +76,7 @@ test "damaged input is planned or turned away, and never panics" (position: u16,
   index = Int(position) % damaged.size
   if new_byte is some(byte) { damaged[index] = byte } else { damaged.truncate(index) }
   given = input.read(damaged) catch _ { return }
-  plan = planner.plan(given.network, given.jobs) catch _ { return }
+  plan = closure_hours.plan(given.network, given.jobs) catch _ { return }
   expect text_report.write(plan).starts_with("CLOSURES\n")
 }
 
