@@ -13,7 +13,7 @@ and the conflict behind each refused job.
 
 ## The command
 
-    stet build
+    stet build src/closure-hours/main.stet -o tmp/main
     tmp/main examples/march.json           # prints examples/march.txt
     tmp/main --json < examples/march.json  # prints examples/march.plan.json
 
@@ -63,6 +63,7 @@ test "a late request shares the night" {
 ```
 
 `plan.answers` has each job's outcome. `statement` also has `closure_list` and `allowance_usage`.
+To read the code, start at closure_hours.stet.
 
 ## What's proved
 

@@ -2,12 +2,12 @@
 // mistake here can't break a safety rule. The proof that no better time is missed is in its parts.
 part proofs/outlook, proofs/sliding
 
-import ./calendar { Minutes, Span, Time, Year, are_apart, year_of, year_span }
-import ./closures { Booking, Closure, clash }
-import ./jobs { Job, JobMinutes, are_rivals }
-import ./line_schedule { LineSchedule, closed_during, open_during }
-import ./network { Line }
-import ./schedule { Schedule }
+import ../calendar { Minutes, Span, Time, Year, are_apart, year_of, year_span }
+import ../closures { Booking, Closure, clash }
+import ../jobs { Job, JobMinutes, are_rivals }
+import ../line_schedule { LineSchedule, closed_during, open_during }
+import ../network { Line }
+import ../schedule { Schedule }
 
 // How well a start suits the job. Lower is better, and earlier fields count first. The job can be
 // booked if the first two are 0.

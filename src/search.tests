@@ -1,4 +1,4 @@
-import ./samples { booked, inland, span, survey, tamping, two_lines }
+import ../samples { booked, inland, span, survey, tamping, two_lines }
 
 // A schedule with these jobs booked at these starts.
 fn schedule_with(

@@ -1,12 +1,14 @@
 // The library's entry point. `plan` answers a list of jobs in order of urgency, and `Plan.request`
 // fits in one more.
+pub module
+
 import ./calendar { Minutes, Span }
 import ./closures { Booking }
 import ./jobs { Job }
 import ./line_schedule { is_as_requested, is_on }
 import ./network { Network }
 import ./schedule { Conflict, Schedule }
-import ./search
+import ./src/search
 
 pub type Outcome =
   | granted(Span)
@@ -118,7 +120,7 @@ pub InvalidJob is Shown {
   }
 }
 
-pub fn plan(network: Network, requested: [Job]) -> Plan {
+pub fn plan(network: Network, requested: [Job]) -> Plan fails InvalidJob {
   // Valid input always gets a plan, and other input never does.
   claim succeeds
     == (requested.all_distinct(job => job.id)
@@ -156,7 +158,7 @@ pub fn Plan.new(network: Network) -> Plan {
 }
 
 // Grants the job if it fits around those that have been granted, however urgent it is.
-pub fn Plan.request(edit self, job: Job) -> Outcome {
+pub fn Plan.request(edit self, job: Job) -> Outcome fails InvalidJob {
   claim @schedule.network == old @schedule.network
   claim succeeds == (makes_sense(job, @schedule.network) and not is_answered(job.id, old @answers))
 

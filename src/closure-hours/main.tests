@@ -1,9 +1,9 @@
 // These tests run the real main on a simulated machine.
 import server/scenarios { CommandResult, run_command, start_command }
 
-const march: Str = embed "../examples/march.json"
-const march_report: Str = embed "../examples/march.txt"
-const march_json_report: Str = embed "../examples/march.plan.json"
+const march: Str = embed "../../examples/march.json"
+const march_report: Str = embed "../../examples/march.txt"
+const march_json_report: Str = embed "../../examples/march.plan.json"
 
 fn with_tool(scene: fn()) {
   scenarios.run(main, autostart: false, files: [("march.json", march)], scene)

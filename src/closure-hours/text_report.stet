@@ -1,11 +1,11 @@
 // Writes a plan for people to read.
 import closure_hours { Answer, Plan }
+import printf
+import unicode
 import closure_hours/calendar { Span, format_time }
 import closure_hours/jobs { Job }
 import closure_hours/schedule { Conflict, Schedule }
 import closure_hours/statement
-import printf
-import unicode
 
 pub fn write(plan: Plan) -> Text {
   [

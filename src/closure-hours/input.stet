@@ -1,8 +1,8 @@
 // Reads the command's input, a JSON file with a network and its jobs.
+import json { Json }
 import closure_hours/calendar { Minutes, Span, Time }
 import closure_hours/jobs { Job, JobMinutes }
 import closure_hours/network { Line, Network }
-import json { Json }
 
 pub data Input { network: Network, jobs: List<Job> }
 

@@ -1,4 +1,6 @@
 // Times to the minute, spans of time and calendar years, all on one clock that never changes.
+pub module
+
 import time
 
 const minutes_per_day = 24 * 60

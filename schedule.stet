@@ -1,5 +1,7 @@
 // The closures of the whole network. A job only gets into it through `Schedule.book`, which turns
 // it away if it's in conflict with what's there.
+pub module
+
 import ./calendar { Span, Year, year_span }
 import ./closures { Booking, clash }
 import ./jobs { Job }

@@ -1,9 +1,9 @@
 // Writes a plan for other programs to read.
 import closure_hours { Answer, Plan }
+import json { Json }
 import closure_hours/calendar { Span, format_time }
 import closure_hours/schedule { Conflict, Overrun }
 import closure_hours/statement { ListedClosure, TeamTotal, Usage }
-import json { Json }
 
 data Report is Json {
   closures: List<ClosureEntry>,

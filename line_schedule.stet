@@ -1,4 +1,6 @@
 // The closures of one line, and the rules that concern that line alone.
+pub module
+
 import ./calendar { Minutes, Span, Time, Year, year_span }
 import ./closures { Booking, Closure, clash }
 import ./jobs { Job }

@@ -2,9 +2,9 @@
 // model uses the library's records, but none of its rules.
 import random
 import ./calendar { Span, Time, year_span }
+import ./closure_hours { Outcome, plan }
 import ./jobs { Job }
 import ./network { Line, Network }
-import ./planner { Outcome, plan }
 
 // Everything happens within 20 minutes of New Year, so that many jobs use two years' allowances.
 const new_year = year_span(2028).start

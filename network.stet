@@ -1,4 +1,6 @@
 // The railway: its lines, when and for how long each may close, and the kinds of work done on it.
+pub module
+
 import ./calendar { Minutes, Span, Time }
 
 pub data Line {
@@ -53,7 +55,7 @@ spec fn has_valid_diversion(line: Line, lines: [Line]) -> Bool {
 }
 
 // Jobs may only name these activities, so that a misspelled one can't hide an incompatibility.
-pub fn Network.new(lines: [Line], activities: [Text]) -> Network {
+pub fn Network.new(lines: [Line], activities: [Text]) -> Network fails NetworkError {
   claim if succeeds { result.activities == activities }
 
   // The lines are the ones that were given, and may close in just the same minutes.

@@ -1,4 +1,6 @@
 // The work that teams ask to do, and which jobs can't be done side by side.
+pub module
+
 import ./calendar { Minutes, Span, Time }
 
 pub type JobMinutes = Minutes where it > 0

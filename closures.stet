@@ -1,5 +1,7 @@
 // A closure is an unbroken time for which a line is closed, with the jobs that share it and what
 // each is charged.
+pub module
+
 import ./calendar { Minutes, Span, Time }
 import ./jobs { Job }
 

@@ -1,5 +1,5 @@
+import ./closure_hours
 import ./jobs { Job }
-import ./planner
 import ./samples { inland, span, survey, two_lines }
 
 const new_year = year_span(1).start
@@ -14,7 +14,7 @@ fn two_nights() -> Schedule {
     Job { ..inland(survey("culvert", 45)), team: "bridges" },
   ]
 
-  planner.plan(network, jobs).schedule
+  closure_hours.plan(network, jobs).schedule
 }
 
 test "closures are listed in the order that they start" {

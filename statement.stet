@@ -1,5 +1,7 @@
 // What planners are sent about a schedule: the closure list, each team's bill, and how much of each
 // allowance is used.
+pub module
+
 import ./calendar { Minutes, Span, Year, year_span }
 import ./closures { Charge, Closure, are_fair }
 import ./line_schedule { LineSchedule, closed_during }
