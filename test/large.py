@@ -4,11 +4,11 @@ import json
 import os
 import random
 import subprocess
-import time
 from datetime import datetime, timedelta
 
 from printed_plan import check, stamp
 from printed_text import check_text
+from timed import timed_plan
 
 ACTIVITIES = ["inspection", "tamping", "welding", "signal test", "vegetation"]
 FIRST_NIGHT = datetime(2027, 7, 1, 23)
@@ -49,14 +49,13 @@ def railway(line_count, job_count, allowance, windows):
 
 
 def run(name, given, at_least):
-    source, began = json.dumps(given).encode(), time.monotonic()
-    output = subprocess.check_output([os.environ["PROGRAM"], "--json"], input=source)
-    seconds = time.monotonic() - began
-    plan = json.loads(output)
+    plan, seconds = timed_plan(given)
     granted = check(given, plan)
+    source = json.dumps(given).encode()
     check_text(given, plan, subprocess.check_output([os.environ["PROGRAM"]], input=source).decode())
     print(f"{name}: granted {granted} of {len(given['jobs'])} jobs in {seconds:.1f} s")
     assert granted >= at_least
+    return seconds
 
 
 weekends = [night(day) for day in range(365) if day % 7 in (1, 2)]
@@ -70,3 +69,8 @@ longest = railway(1, 2, 366 * 24 * 60, all_time)
 for job in longest["jobs"]:
     job.update(minutes=2_000_000_000, not_before="0001-01-01 00:00", deadline="9999-12-31 23:59")
 run("jobs that last for thousands of years", longest, at_least=2)
+
+open_ended = railway(200, 20_000, 6000, [{"start": "2027-01-01 00:00", "end": "9999-12-31 23:59"}])
+for job in open_ended["jobs"]:
+    job.update(deadline="9999-12-31 23:59")
+assert run("jobs with no real deadline", open_ended, at_least=20_000) < 10
