@@ -27,7 +27,10 @@ input, and with 3 if the output was lost. The input is a JSON object with these 
 | `jobs` | Each job's `id`, `team`, `line`, `sections`, `activity`, `minutes` and `deadline`, and optionally its `not_before` time and the activities that it's `incompatible` with. |
 
 Times are written as `2027-03-06 23:00`, on a clock without summer time. A plan for 20,000 jobs on
-200 lines takes under a second. The time grows with the square of the number of jobs on one line.
+200 lines takes about a second, however far off their deadlines are. The time grows with the square
+of the number of jobs on one line, so 20,000 there take about 20 seconds. Jobs that each list
+hundreds of sections are slow too, and a job that's refused has tried every window up to its
+deadline.
 
 ## The library
 

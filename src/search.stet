@@ -51,21 +51,38 @@ pub fn best_span(schedule: Schedule, line: Size, job: Job) -> Span? {
   }
 
   outlook = Outlook(schedule, line, job)
-  roomy =
-    schedule.lines[line].line.windows.filter(window => job.minutes_available(window) >= job.minutes)
-  ranks = roomy.map(window => {
-    earliest = max(window.start, job.not_before)
-    outlook.best_between(earliest, min(window.end, job.deadline) - job.minutes)
-  })
+  var found: Rank? = none
+  for at, window in schedule.lines[line].line.windows {
+    invariant (found is none)
+      == every done in windows[..at] { job.minutes_available(done) < job.minutes }
+    invariant if found is some(best) {
+      outlook.is_right(best)
+        and job.not_before <= best.start
+        and best.start + job.minutes <= job.deadline
+        and (any done in windows[..at] {
+          done.start <= best.start and best.start + job.minutes <= done.end
+        })
+    }
 
-  best = try ranks.min()
+    invariant every span: Span {
+      if schedule.fits(line, job, span) and (any done in windows[..at] { done.contains(span) }) {
+        found is some(best) and outlook.beats(best, span.start)
+      }
+    }
+
+    if job.minutes_available(window) < job.minutes { continue }
+    earliest = max(window.start, job.not_before)
+    if found is some(rank) and outlook.is_final(rank, earliest) { break }
+    rank = outlook.best_between(earliest, min(window.end, job.deadline) - job.minutes)
+    found = min(found else rank, rank)
+  }
+
+  best = try found
   prove outlook.is_right(best)
   prove every span: Span {
     if schedule.fits(line, job, span) {
       outlook.is_free(span.start) and outlook.beats(best, span.start)
     }
-  } by {
-    prove any window in roomy { window.contains(span) }
   }
 
   Span { start: best.start, end: best.start + job.minutes }
@@ -210,10 +227,50 @@ fn find_obstacles(schedule: Schedule, line: Size, job: Job) -> List<Span> {
   obstacles
 }
 
+// Whether the search can stop. Once the line's last closure is over there's nothing left to share,
+// so no later start can do better than a free one that has been found already.
+fn Outlook.is_final(self, best: Rank, next_start: Time) -> Bool {
+  claim if result and @is_right(best) and best.start <= next_start {
+    every start: Time { start < next_start or @beats(best, start) }
+  }
+
+  prove every start: Time {
+    if (@closed.last()?.end else 0) <= start { @newly_closed(start) == @minutes }
+  } by {
+    if (@closed.last()?.end else 0) <= start {
+      stays_open_or_closed(@closed, start, start + @minutes)
+    }
+  }
+
+  best.jobs_in_the_way == 0
+    and best.minutes_over_allowance == 0
+    and (@closed.last()?.end else 0) <= next_start
+}
+
+// Goes a year at a time, since a window and a deadline may both be open-ended.
+fn Outlook.best_between(self, earliest: Time, latest: Time) -> Rank {
+  require earliest <= latest and latest + @minutes <= calendar.end_of_time
+  claim earliest <= result.start <= latest and @is_right(result)
+  claim every start in earliest..=latest { @beats(result, start) }
+
+  var to = min(latest, year_span(year_of(earliest)).end)
+  var best = @best_near_corners(earliest, to)
+  while to < latest and not @is_final(best, to) {
+    invariant earliest <= best.start <= to <= latest and @is_right(best)
+    invariant every start in earliest..=to { @beats(best, start) }
+
+    from = to
+    to = min(latest, year_span(year_of(from)).end)
+    best = min(best, @best_near_corners(from, to))
+  }
+
+  best
+}
+
 // As the job slides from one turning point or New Year to the next, the same jobs are in its way,
 // and the minutes that it needs from each year change steadily. So the best start is at one of
 // those points, or where the job has slid just far enough to end a year's overrun.
-fn Outlook.best_between(self, earliest: Time, latest: Time) -> Rank {
+fn Outlook.best_near_corners(self, earliest: Time, latest: Time) -> Rank {
   require earliest <= latest and latest + @minutes <= calendar.end_of_time
   claim earliest <= result.start <= latest and @is_right(result)
   claim every start in earliest..=latest { @beats(result, start) }

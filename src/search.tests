@@ -57,3 +57,15 @@ test "the nearest miss has the fewest jobs in its way" {
   ])
   expect best_span(schedule, 0, tamping("d", 60)) == span(1000, 1060)
 }
+
+test "a job waits years for a closure to share, or for a nearer miss" {
+  (later, end) = (year_span(50).start + 500, calendar.end_of_time)
+  booked_late = Job { ..survey("a", 100), deadline: end }
+  schedule = schedule_with(100, [span(0, end)], [(booked_late, later)])
+  expect best_span(schedule, 0, Job { ..survey("b", 60), deadline: end }) == span(later, later + 60)
+
+  // No two years can pay for this one, and the first New Year comes closest.
+  new_year = year_span(1).start
+  expect best_span(schedule, 0, Job { ..survey("b", 201), deadline: end })
+    == span(new_year - 101, new_year + 100)
+}
