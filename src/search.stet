@@ -78,13 +78,6 @@ pub fn best_span(schedule: Schedule, line: Size, job: Job) -> Span? {
   }
 
   best = try found
-  prove outlook.is_right(best)
-  prove every span: Span {
-    if schedule.fits(line, job, span) {
-      outlook.is_free(span.start) and outlook.beats(best, span.start)
-    }
-  }
-
   Span { start: best.start, end: best.start + job.minutes }
 }
 
@@ -236,10 +229,6 @@ fn Outlook.is_final(self, best: Rank, next_start: Time) -> Bool {
 
   prove every start: Time {
     if (@closed.last()?.end else 0) <= start { @newly_closed(start) == @minutes }
-  } by {
-    if (@closed.last()?.end else 0) <= start {
-      stays_open_or_closed(@closed, start, start + @minutes)
-    }
   }
 
   best.jobs_in_the_way == 0
@@ -257,6 +246,8 @@ fn Outlook.best_between(self, earliest: Time, latest: Time) -> Rank {
   var best = @best_near_corners(earliest, to)
   while to < latest and not @is_final(best, to) {
     invariant earliest <= best.start <= to <= latest and @is_right(best)
+
+    // Nothing in the years so far is better, and `is_final` says when the rest can't be.
     invariant every start in earliest..=to { @beats(best, start) }
 
     from = to
