@@ -5,13 +5,25 @@ SPEC.md is a short brief, so these are my readings of it.
 
 - **What is urgency?** The earliest deadline goes first. No team or activity has a priority.
 - **Is a granted job ever moved to make room?** No. So a job may be refused although a different
-  plan would have fitted everyone.
-- **How are shared minutes divided?** In proportion to the lengths of the jobs in the closure.
+  plan would have fitted everyone. If the allowance covers one night, an urgent job that could take
+  either of two takes the first, and a job that needs the second is refused, though they could have
+  shared it. Moving jobs within their dates would grant more, but change times already given out.
+- **How are shared minutes divided?** In proportion to the lengths of the jobs in the closure, even those
+  that only follow one another. Two 120-minute jobs side by side pay 60 each. If a third starts as
+  they end, all three pay 80, but if it starts a minute later they pay 60, 60 and 120. The
+  alternative is to divide each minute among the jobs at work in it, so that a newcomer never raises
+  another team's charge.
 - **Which year is an allowance for?** The calendar year, with no carry-over. A closure that runs
   over New Year uses each year's allowance for the minutes that fall in that year.
 - **Can a team do two jobs at once?** Yes, since the brief gives no count of crews.
 - **Which clock?** One that never changes, such as UTC or standard time. Times have no zone, so
-  summer time has to be converted before it's given.
+  summer time has to be converted before it's given. If it isn't, a six-hour job is granted from
+  23:00 to 05:00 on the night that the clocks go forward, with no warning. The alternative is to
+  give the network a time zone.
+- **May a job be put in the past?** Yes. Nothing reads today's date, so a job with no `not_before`
+  takes last year's window if that's still listed. The alternative is a date to plan from.
+- **Are "Signals" and "Signals " one team?** No. Teams aren't declared, so a slip in a name splits a
+  team's total over two rows. The alternative is to list the teams, as the activities are.
 
 ## Rules that must always hold
 1. A line and its diversion are never closed together.
@@ -38,7 +50,6 @@ SPEC.md is a short brief, so these are my readings of it.
 - If a rival is in the way on several sections, a refusal names the first in the rival's list.
 - A refusal describes the schedule at that job's turn, so the allowance that it calls left may have
   gone to less urgent jobs since.
-- Nothing reads today's date, so windows in the past are used like any others.
 - No plan is made if the input repeats a line's name or a job's id, puts a section on two lines,
   makes a line its own diversion, has a job with no section, or names an unknown line, section or
   activity. The command also turns away unknown fields and blank names. Names are compared exactly.

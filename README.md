@@ -70,15 +70,15 @@ To read the code, start at closure_hours.stet.
 
 ## What's proved
 
-These hold for every plan that the library returns, from `plan` or after `Plan.request`:
+These hold for every plan that the library returns, from `plan` or after `Plan.request`. Windows that
+touch or overlap count as one.
 
 - A line and its diversion are never closed together.
 - Incompatible jobs never share a section at the same time.
 - No line is closed for longer than its allowance in any year.
 - A granted job has all its minutes, between its dates, inside a window and inside a closure, and is
   booked just once. A line is only closed while a granted job is at work on it.
-- A job is refused only if it fits nowhere beside the jobs that were granted before it. Windows that
-  touch count as one for this.
+- A job is refused only if it fits nowhere beside the jobs that were granted before it.
 - A granted job got the free time that closed its line for the fewest extra minutes, and the
   earliest such time.
 - The reason for a refusal was true at the job's turn. Either its longest window is just as long as
@@ -89,7 +89,7 @@ These hold for every plan that the library returns, from `plan` or after `Plan.r
 
 These hold for the lists that `statement` returns, which both reports are printed from:
 
-- The closure list has each closure once, with just its own jobs, in the order that they start.
+- The closure list has each closure once, earliest first, and each has just its own jobs.
 - Each closure's charges add up exactly to its length. A charge is within a minute of the job's
   exact share, and never above the job's length.
 - Each team in the closure list has one total, which is the sum of its own jobs' charges. The totals
@@ -112,3 +112,5 @@ charge, are checked at run time.
   on large railways and on small, crowded ones. They check the rules again on the printed JSON, work
   out each charge and each refusal's reason afresh, and compare every line of the text report with
   the JSON. They need python3.
+- That far-off deadlines don't slow the planning of jobs that fit (test/spare_time.py), and that the
+  example above works in a project of its own (test/library.sh).
