@@ -8,9 +8,9 @@ SPEC.md is a short brief, so these are my readings of it.
   plan would have fitted everyone. If the allowance covers one night, an urgent job that could take
   either of two takes the first, and a job that needs the second is refused, though they could have
   shared it. Moving jobs within their dates would grant more, but change times already given out.
-- **How are shared minutes divided?** In proportion to the lengths of the jobs in the closure, even those
-  that only follow one another. Two 120-minute jobs side by side pay 60 each. If a third starts as
-  they end, all three pay 80, but if it starts a minute later they pay 60, 60 and 120. The
+- **How are shared minutes divided?** In proportion to the lengths of the jobs in the closure, even
+  those that only follow one another. Two 120-minute jobs side by side pay 60 each. If a third
+  starts as they end, all three pay 80, but if it starts a minute later they pay 60, 60 and 120. The
   alternative is to divide each minute among the jobs at work in it, so that a newcomer never raises
   another team's charge.
 - **Which year is an allowance for?** The calendar year, with no carry-over. A closure that runs

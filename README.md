@@ -70,8 +70,8 @@ To read the code, start at closure_hours.stet.
 
 ## What's proved
 
-These hold for every plan that the library returns, from `plan` or after `Plan.request`. Windows that
-touch or overlap count as one.
+These hold for every plan that the library returns, from `plan` or after `Plan.request`. Windows
+that touch or overlap count as one.
 
 - A line and its diversion are never closed together.
 - Incompatible jobs never share a section at the same time.
